@@ -1,0 +1,92 @@
+// The central bank's calendar of maintenance periods, and the terms that apply in each.
+import time { Date }
+import ./money { Amount, AnnualRate, DaysInYear, Share }
+
+// The annual penalty rates for a first offense, a second and so on. The last one applies from then
+// on. If a scale could fall, clearing a breach could raise a later penalty.
+pub type PenaltyScale = List<AnnualRate>
+  where it.size > 0 and it.is_sorted(), "needs at least one rate, and can't fall"
+
+// A bank's average deposits for a period, by category.
+pub type Deposits = Map<Text, Amount>
+
+pub data Terms {
+  ratios: Map<Text, Share>,  // The share of each category of deposit that has to be held.
+  carry_limit: Share,        // The most that a period carries out, as a share of its requirement.
+  carry_periods: Size,       // How many of the following periods may use what it carries out.
+  penalty_scale: PenaltyScale,
+  lookback_periods: Size,  // A breach in this many earlier periods makes an offense a repeat.
+  required_interest: AnnualRate,  // Paid on holdings up to the requirement.
+  excess_interest: AnnualRate,  // Paid on holdings above it.
+  days_in_year: DaysInYear,
+}
+
+// The days from start to end, including both.
+pub data Period { start: Date, end: Date } where start <= end, "can't end before it starts"
+
+pub fn Period.days(self) -> Int { time.days_between(@start, @end) + 1 }
+
+// A run of periods that have the same terms.
+pub data Regime { terms: Terms, periods: List<Period> }
+
+// One period of the calendar.
+pub data Scheduled { period: Period, terms: Frozen<Terms> }
+
+pub type Policy { calendar: Map<Date, Scheduled> }
+
+pub data BrokenCalendar { previous_end: Date, start: Date }
+
+pub BrokenCalendar is Shown {
+  fn text(self) -> Text {
+    "a period starts on {@start}, but the one before it ends on {@previous_end}"
+  }
+}
+
+// Fails unless each period starts on the day after the one before it, since carryover and repeat
+// offenses are counted in periods.
+pub fn Policy.new(regimes: [Regime]) -> Policy {
+  var calendar = Map<Date, Scheduled>(), last_end: Date? = none
+  for regime in regimes {
+    terms = Frozen.of(regime.terms)
+    for period in regime.periods {
+      if last_end is some(previous_end) and time.days_between(previous_end, period.start) != 1 {
+        fail BrokenCalendar { previous_end, start: period.start }
+      }
+
+      calendar[period.start] = Scheduled { period, terms }
+      last_end = period.end
+    }
+  }
+
+  Policy { calendar }
+}
+
+pub fn Policy.period_starting(self, start: Date) -> Scheduled? { @calendar.get(start) }
+
+pub type BadReport = unknown_category(Text) | missing_category(Text) | too_large
+
+pub BadReport is Shown {
+  fn text(self) -> Text {
+    match self {
+      :unknown_category(name) => "there's no ratio for the deposit category \"{name}\""
+      :missing_category(name) => "the deposit category \"{name}\" isn't reported"
+      :too_large => "the requirement is too large to count in cents"
+    }
+  }
+}
+
+// Returns the average balance that a bank with these deposits has to hold. A report has to list
+// exactly the categories that have ratios, or a misspelling would lower the requirement.
+pub fn Terms.requirement(self, deposits: Deposits) -> Amount fails BadReport {
+  var total: i128 = 0
+  for category, amount in deposits {
+    ratio = @ratios.get(category) else fail :unknown_category(category)
+    total += i128(amount.units) * ratio.units
+  }
+
+  for category, _ in @ratios {
+    if not deposits.has(category) { fail :missing_category(category) }
+  }
+
+  money.nearest_cent(total, money.rate_units) else fail :too_large
+}

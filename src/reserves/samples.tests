@@ -1,0 +1,32 @@
+// Values that several modules' tests start from.
+import time { Date }
+import ./money { Amount }
+import ./policy { Deposits, Period, Terms }
+
+// Day 0 is 2026-01-01.
+pub fn day(number: Int) -> Date {
+  Date.of(2026, 1, 1)?.plus_days(number) else panic("tests use nearby dates")
+}
+
+pub fn span(first_day: Int, days: Int) -> Period {
+  Period { start: day(first_day), end: day(first_day + days - 1) }
+}
+
+// For each 1,000 money-days, the penalties are 1, 2 and 3, and the interest is 0.10, or 0.01 on an
+// excess.
+pub fn sample_terms() -> Terms {
+  Terms {
+    ratios: Map.of_pairs([("demand", 0.1), ("time", 0.05)]),
+    carry_limit: 0.1,
+    carry_periods: 2,
+    penalty_scale: [0.36, 0.72, 1.08],
+    lookback_periods: 3,
+    required_interest: 0.036,
+    excess_interest: 0.0036,
+    days_in_year: 360,
+  }
+}
+
+pub fn deposits_of(demand: Amount, term: Amount = 0) -> Deposits {
+  Map.of_pairs([("demand", demand), ("time", term)])
+}
