@@ -1,0 +1,84 @@
+// Judges a bank's history from its first period to its last. Findings depend on nothing but the
+// positions, so a corrected history is judged just as if it had been reported that way at first.
+import ./carryover { Carryover, Draw }
+import ./money { Amount, AnnualRate, MoneyDays, Volume }
+import ./policy { Period, Terms }
+
+// What a bank had to hold in a period, and what it held.
+pub data Position { period: Period, terms: Frozen<Terms>, required: Volume, held: Volume }
+
+pub data Breach {
+  shortfall: Volume,  // What's still missing after carried surplus.
+  offense: Int,       // 1 for a first offense, 2 for a second and so on.
+  rate: AnnualRate,
+  penalty: Amount,
+}
+
+pub data Finding {
+  period: Period,
+  required: Volume,
+  held: Volume,
+  draws: List<Draw>,  // The earlier surplus that this period used.
+  carried_out: Volume,
+  breach: Breach?,
+  interest: Amount,
+}
+
+pub fn Finding.penalty(self) -> Amount { @breach?.penalty else 0 }
+pub fn Finding.shortfall(self) -> Volume { @breach?.shortfall else 0 }
+pub fn Finding.carried_in(self) -> MoneyDays { @draws.sum(draw => draw.amount) }
+
+// Returns a finding for each position. They have to be consecutive periods, in order.
+pub fn assess(history: [Position]) -> List<Finding> {
+  var findings = List<Finding>(), carryover = Carryover()
+  for at, position in history {
+    draws = carryover.draw(at, position.deficit())
+    finding = judge(position, draws, findings)
+    carryover.add(at, finding.carried_out, position.terms.carry_periods)
+    findings.push(finding)
+  }
+
+  findings
+}
+
+fn judge(position: Position, take draws: List<Draw>, earlier: [Finding]) -> Finding {
+  shortfall = position.deficit() - draws.sum(draw => draw.amount)
+  Finding {
+    period: position.period,
+    required: position.required,
+    held: position.held,
+    draws,
+    carried_out: position.carried_out(),
+    breach: if shortfall > 0 { breach_of(shortfall, position.terms.value, earlier) } else { none },
+    interest: position.interest(),
+  }
+}
+
+fn Position.deficit(self) -> Volume { max(@required - @held, 0) }
+fn Position.surplus(self) -> Volume { max(@held - @required, 0) }
+
+// Only what was held in this period counts, so a surplus that was carried in is never renewed.
+fn Position.carried_out(self) -> Volume {
+  limit = @required.mul(@terms.carry_limit, :down) else panic("a share fits if the whole does")
+  min(@surplus(), limit)
+}
+
+// A carried surplus earns interest in the period that it was held, and not again when it's used.
+fn Position.interest(self) -> Amount {
+  on_required = i128(min(@held, @required).units) * @terms.required_interest.units
+  on_excess = i128(@surplus().units) * @terms.excess_interest.units
+  accrued(on_required + on_excess, @terms.value)
+}
+
+fn breach_of(shortfall: Volume, terms: Terms, earlier: [Finding]) -> Breach {
+  repeats = earlier.last_items(terms.lookback_periods).count(finding => finding.breach is not none)
+  rate = terms.penalty_scale[min(repeats, terms.penalty_scale.size - 1)]
+  penalty = accrued(i128(shortfall.units) * rate.units, terms)
+  Breach { shortfall, offense: repeats + 1, rate, penalty }
+}
+
+// Turns money-days times an annual rate, both in their units, into money.
+fn accrued(product: i128, terms: Terms) -> Amount {
+  money.nearest_cent(product, money.rate_units * terms.days_in_year)
+    else panic("an AnnualRate is at most 100% a day")
+}
