@@ -1,0 +1,106 @@
+// One bank's reserve account. What was first filed is never overwritten and no finding is stored,
+// so undoing an amendment only has to forget it.
+import time { Date }
+import ./assessment { Finding, Position }
+import ./money { Amount, MoneyDays, Volume }
+import ./policy { BadReport, Deposits, Period, Policy, Terms }
+
+// A period's record from before any amendment.
+pub data Filing {
+  period: Date,  // Its first day.
+  deposits: Deposits,
+  holdings: List<Amount>,  // The closing balance of every day, including weekends and holidays.
+}
+
+// A complete report that replaces a period's earlier ones.
+pub data Amendment { id: Text, period: Date, deposits: Deposits }
+
+// An amendment that has been checked, so that it can't fail when an undo brings it back into
+// effect.
+data Revision { id: Text, at: Size, required: Volume }
+
+pub type Account { filed: List<Position>, revisions: List<Revision> }
+
+pub type Refusal =
+  | not_in_calendar(Date)
+  | out_of_sequence(Date)
+  | wrong_day_count(period: Period, given: Int)
+  | holdings_too_large(Date)
+  | bad_report(Date, BadReport)
+  | not_filed(Date)
+  | duplicate_amendment(Text)
+  | unknown_amendment(Text)
+
+pub Refusal is Shown {
+  fn text(self) -> Text {
+    match self {
+      :not_in_calendar(start) => "no period starts on {start}"
+      :out_of_sequence(start) => "period {start} doesn't follow the one filed before it"
+      :wrong_day_count(period, given) =>
+        "period {period.start} needs a holding for each day: {period.days()}, not {given}"
+      :holdings_too_large(start) => "period {start}: the holdings are too large to count in cents"
+      :bad_report(start, reason) => "period {start}: {reason}"
+      :not_filed(start) => "no report was filed for a period that starts on {start}"
+      :duplicate_amendment(id) => "there's already an amendment \"{id}\""
+      :unknown_amendment(id) => "there's no amendment \"{id}\""
+    }
+  }
+}
+
+pub fn Account.new() -> Account { Account { filed: [], revisions: [] } }
+
+// Adds the bank's next period. Its first may be any in the calendar.
+pub fn Account.file(edit self, policy: Policy, filing: Filing) fails Refusal {
+  scheduled = policy.period_starting(filing.period) else fail :not_in_calendar(filing.period)
+  period = scheduled.period
+  if @filed.last() is some(last) and time.days_between(last.period.end, period.start) != 1 {
+    fail :out_of_sequence(period.start)
+  }
+
+  if filing.holdings.size != period.days() { fail :wrong_day_count(period, filing.holdings.size) }
+
+  held = total_held(filing.holdings) else fail :holdings_too_large(period.start)
+  required = total_required(period, scheduled.terms.value, filing.deposits)
+  @filed.push(Position { period, terms: scheduled.terms, required, held })
+}
+
+// Of a period's amendments, the latest that hasn't been undone is in effect.
+pub fn Account.amend(edit self, amendment: Amendment) fails Refusal {
+  if @has_amendment(amendment.id) { fail :duplicate_amendment(amendment.id) }
+
+  at = @filed.find_where(position => position.period.start == amendment.period)
+    else fail :not_filed(amendment.period)
+  required = total_required(@filed[at].period, @filed[at].terms.value, amendment.deposits)
+  @revisions.push(Revision { id: amendment.id, at, required })
+}
+
+// Withdraws any amendment, and not only the latest, as if it had never been made.
+pub fn Account.undo(edit self, id: Str) fails Refusal {
+  if not @has_amendment(id) { fail :unknown_amendment(id) }
+
+  @revisions.retain(revision => revision.id != id)
+}
+
+pub fn Account.has_amendment(self, id: Str) -> Bool {
+  @revisions.any(revision => revision.id == id)
+}
+
+// The findings on the corrected history, one for each period.
+pub fn Account.findings(self) -> List<Finding> { assessment.assess(corrected(@filed, @revisions)) }
+
+fn corrected(filed: [Position], revisions: [Revision]) -> List<Position> {
+  var history = copy filed
+  for revision in revisions { history[revision.at].required = revision.required }
+  history
+}
+
+fn total_held(holdings: [Amount]) -> Volume? {
+  cents = try Int.of(holdings.sum(holding => i128(holding.units)))
+  MoneyDays.units(cents)
+}
+
+fn total_required(period: Period, terms: Terms, deposits: Deposits) -> Volume fails Refusal {
+  average = terms.requirement(deposits) catch reason { fail :bad_report(period.start, reason) }
+  cents = average.units.checked_mul(period.days()) else fail :bad_report(period.start, :too_large)
+  MoneyDays.units(cents)
+}

@@ -1,0 +1,97 @@
+import ./money { Money }
+import ./policy { Regime }
+import ./samples { day, deposits_of, sample_terms, span }
+
+fn ten_day_policy() -> Policy {
+  Policy([Regime { terms: sample_terms(), periods: List.filled_by(6, at => span(10 * at, 10)) }])
+}
+
+// These deposits require an average of 1,000.
+fn filing_of(at: Int, daily: Amount) -> Filing {
+  Filing { period: day(10 * at), deposits: deposits_of(10_000), holdings: List.filled(10, daily) }
+}
+
+fn account_holding(averages: [Amount]) -> Account {
+  var account = Account()
+  for at, average in averages { account.file(ten_day_policy(), filing_of(at, average)) }
+  account
+}
+
+fn amendment_of(id: Str, at: Int, demand: Amount) -> Amendment {
+  Amendment { id, period: day(10 * at), deposits: deposits_of(demand) }
+}
+
+fn Account.penalties(self) -> List<Amount> { @findings().map(finding => finding.penalty()) }
+
+test "only the average matters, and not any one day" {
+  var account = Account()
+  holdings: List<Amount> = [0, 0, 0, 0, 0, 0, 0, 0, 0, 10_000]
+  account.file(ten_day_policy(), Filing { ..filing_of(3, 0), holdings })
+  expect account.findings()[0].breach is none
+}
+
+test "a lost surplus makes a later shortfall, which raises the penalty after it" {
+  var account = account_holding([1_100, 1_000, 900, 900])
+  expect account.penalties() == [0, 0, 0, 1]
+  account.amend(amendment_of("a", 0, 11_000))
+  expect account.penalties() == [0, 0, 1, 2]
+}
+
+test "a lost surplus uses up a later one, and the shortfall lands beyond its own lifetime" {
+  var account = account_holding([1_100, 1_100, 900, 900])
+  expect account.penalties() == [0, 0, 0, 0]
+  account.amend(amendment_of("a", 0, 11_000))
+  expect account.penalties() == [0, 0, 0, 1]
+}
+
+test "a cleared breach stops counting" {
+  var account = account_holding([900, 900, 900])
+  expect account.penalties() == [1, 2, 3]
+  account.amend(amendment_of("a", 0, 9_000))
+  expect account.penalties() == [0, 1, 2]
+}
+
+test "the latest amendment is in effect, and they can be undone in any order" {
+  var account = account_holding([1_000])
+  original = account.findings()
+  account.amend(amendment_of("a", 0, 11_000))
+  account.amend(amendment_of("b", 0, 12_000))
+  account.amend(amendment_of("c", 0, 13_000))
+  expect account.penalties() == [3]
+  account.undo("b")
+  expect account.penalties() == [3]
+  account.undo("c")
+  expect account.penalties() == [1]
+  account.undo("a")
+  expect account.findings() == original
+}
+
+test "a bad filing is refused, and changes nothing" {
+  var account = account_holding([1_000])
+  policy = ten_day_policy()
+  next = filing_of(1, 1_000)
+  expect account.file(policy, Filing { ..next, period: day(11) }) fails :not_in_calendar(_)
+  expect account.file(policy, filing_of(each(0, 2), 1_000)) fails :out_of_sequence(_)
+  expect account.file(policy, Filing { ..next, holdings: [1] }) fails :wrong_day_count(_, 1)
+  expect account.file(policy, Filing { ..next, deposits: Map() }) fails :bad_report(_, _)
+  expect account.file(policy, filing_of(1, Money.units(Int.max_value()))) fails :holdings_too_large(
+    _
+  )
+  expect account.findings() == account_holding([1_000]).findings()
+}
+
+test "a bad amendment or undo is refused, and changes nothing" {
+  var account = account_holding([1_000])
+  account.amend(amendment_of("a", 0, 11_000))
+  most = Money.units(Int.max_value())
+  expect account.amend(amendment_of("a", 0, 1)) fails :duplicate_amendment("a")
+  expect account.amend(amendment_of("b", 1, 1)) fails :not_filed(_)
+  expect account.amend(Amendment {
+    id: "b",
+    period: day(0),
+    deposits: deposits_of(most, most),
+  }) fails :bad_report(_, :too_large)
+
+  expect account.undo("b") fails :unknown_amendment("b")
+  expect account.penalties() == [1]
+}
