@@ -2,6 +2,7 @@
 // so undoing an amendment only has to forget it.
 import time { Date }
 import ./assessment { Finding, Position }
+import ./corrections { Paid, Reassessed }
 import ./money { Amount, MoneyDays, Volume }
 import ./policy { BadReport, Deposits, Period, Policy, Terms }
 
@@ -10,6 +11,7 @@ pub data Filing {
   period: Date,  // Its first day.
   deposits: Deposits,
   holdings: List<Amount>,  // The closing balance of every day, including weekends and holidays.
+  paid: Paid,
 }
 
 // A complete report that replaces a period's earlier ones.
@@ -19,7 +21,8 @@ pub data Amendment { id: Text, period: Date, deposits: Deposits }
 // effect.
 data Revision { id: Text, at: Size, required: Volume }
 
-pub type Account { filed: List<Position>, revisions: List<Revision> }
+// `filed` and `paid` have an item for each period.
+pub type Account { filed: List<Position>, paid: List<Paid>, revisions: List<Revision> }
 
 pub type Refusal =
   | not_in_calendar(Date)
@@ -47,7 +50,7 @@ pub Refusal is Shown {
   }
 }
 
-pub fn Account.new() -> Account { Account { filed: [], revisions: [] } }
+pub fn Account.new() -> Account { Account { filed: [], paid: [], revisions: [] } }
 
 // Adds the bank's next period. Its first may be any in the calendar.
 pub fn Account.file(edit self, policy: Policy, filing: Filing) fails Refusal {
@@ -62,6 +65,7 @@ pub fn Account.file(edit self, policy: Policy, filing: Filing) fails Refusal {
   held = total_held(filing.holdings) else fail :holdings_too_large(period.start)
   required = total_required(period, scheduled.terms.value, filing.deposits)
   @filed.push(Position { period, terms: scheduled.terms, required, held })
+  @paid.push(filing.paid)
 }
 
 // Of a period's amendments, the latest that hasn't been undone is in effect.
@@ -87,6 +91,23 @@ pub fn Account.has_amendment(self, id: Str) -> Bool {
 
 // The findings on the corrected history, one for each period.
 pub fn Account.findings(self) -> List<Finding> { assessment.assess(corrected(@filed, @revisions)) }
+
+// Sets each period's original and revised findings beside what was paid for it.
+pub fn Account.reassess(self) -> List<Reassessed> {
+  original = assessment.assess(@filed)
+  revised = @findings()
+  List.filled_by(@filed.size, at => Reassessed {
+    original: original[at],
+    revised: revised[at],
+    paid: @paid[at],
+  })
+}
+
+// Records that every correction has been paid, so that none is asked for again.
+pub fn Account.settle(edit self) {
+  @paid =
+    @findings().map(finding => Paid { interest: finding.interest, penalty: finding.penalty() })
+}
 
 fn corrected(filed: [Position], revisions: [Revision]) -> List<Position> {
   var history = copy filed

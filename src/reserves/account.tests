@@ -1,3 +1,4 @@
+import ./corrections { Totals }
 import ./money { Money }
 import ./policy { Regime }
 import ./samples { day, deposits_of, sample_terms, span }
@@ -8,7 +9,12 @@ fn ten_day_policy() -> Policy {
 
 // These deposits require an average of 1,000.
 fn filing_of(at: Int, daily: Amount) -> Filing {
-  Filing { period: day(10 * at), deposits: deposits_of(10_000), holdings: List.filled(10, daily) }
+  Filing {
+    period: day(10 * at),
+    deposits: deposits_of(10_000),
+    holdings: List.filled(10, daily),
+    paid: Paid { interest: 0 },
+  }
 }
 
 fn account_holding(averages: [Amount]) -> Account {
@@ -94,4 +100,44 @@ test "a bad amendment or undo is refused, and changes nothing" {
 
   expect account.undo("b") fails :unknown_amendment("b")
   expect account.penalties() == [1]
+}
+
+fn Account.totals(self) -> Totals { corrections.totals(@reassess()) }
+
+const nothing_owed = Totals { interest_correction: 0, penalty_correction: 0, net_to_bank: 0 }
+
+test "corrections are measured from what was really paid" {
+  var account = Account()
+  paid = Paid { interest: 1.25, penalty: 0.4 }
+  account.file(ten_day_policy(), Filing { ..filing_of(0, 900), paid })
+  expect account.totals()
+    == Totals { interest_correction: -0.35, penalty_correction: 0.6, net_to_bank: -0.95 }
+}
+
+test "a settled correction isn't asked for again, and an undo reverses it" {
+  var account = account_holding([900, 900])
+  account.settle()
+  expect account.totals() == nothing_owed
+
+  account.amend(amendment_of("a", 0, 8_000))
+  expect account.reassess().map(period => period.outcome()) == [:cleared_breach, :breach]
+  expect account.totals()
+    == Totals { interest_correction: -0.09, penalty_correction: -2.8, net_to_bank: 2.71 }
+
+  account.settle()
+  expect account.totals() == nothing_owed
+
+  account.undo("a")
+  expect account.totals()
+    == Totals { interest_correction: 0.09, penalty_correction: 2.8, net_to_bank: -2.71 }
+}
+
+test "a total that doesn't fit is refused" {
+  var account = Account()
+  paid = Paid { interest: Money.units(Int.max_value()) }
+  for at in 0..2 {
+    account.file(ten_day_policy(), Filing { ..filing_of(at, 0), paid })
+  }
+
+  expect account.totals() fails corrections.TotalTooLarge {}
 }
