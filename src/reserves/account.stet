@@ -1,5 +1,6 @@
 // One bank's reserve account. What was first filed is never overwritten and no finding is stored,
 // so undoing an amendment only has to forget it.
+import json { Json }
 import time { Date }
 import ./assessment { Finding, Position }
 import ./corrections { Paid, Reassessed }
@@ -16,6 +17,9 @@ pub data Filing {
 
 // A complete report that replaces a period's earlier ones.
 pub data Amendment { id: Text, period: Date, deposits: Deposits }
+
+pub Filing is Json
+pub Amendment is Json
 
 // An amendment that has been checked, so that it can't fail when an undo brings it back into
 // effect.

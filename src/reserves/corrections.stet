@@ -1,9 +1,12 @@
 // Compares what's due on the corrected history with what has already changed hands.
+import json { Json }
 import ./assessment { Finding }
 import ./money { Amount, Money }
 
 // The interest that the bank has received for a period, and the penalty that it has paid.
 pub data Paid { interest: Amount, penalty: Amount = 0 }
+
+pub Paid is Json
 
 // One period, as it was first filed and as it stands now.
 pub data Reassessed { original: Finding, revised: Finding, paid: Paid }

@@ -1,4 +1,5 @@
 // The central bank's calendar of maintenance periods, and the terms that apply in each.
+import json { Json }
 import time { Date }
 import ./money { Amount, AnnualRate, DaysInYear, Share }
 
@@ -28,6 +29,8 @@ pub fn Period.days(self) -> Int { time.days_between(@start, @end) + 1 }
 
 // A run of periods that have the same terms.
 pub data Regime { terms: Terms, periods: List<Period> }
+
+pub Regime is Json
 
 // One period of the calendar.
 pub data Scheduled { period: Period, terms: Frozen<Terms> }

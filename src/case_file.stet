@@ -1,0 +1,54 @@
+// Reads a policy and its banks' records from JSON, and opens an account for each bank.
+import json { Json }
+import ./reserves/account { Account, Amendment, Filing, Refusal }
+import ./reserves/policy { Policy, Regime }
+
+data CaseFile is Json { policy: List<Regime>, banks: List<BankRecord> }
+data BankRecord { name: Text, filings: List<Filing>, amendments: List<Amendment> = [] }
+
+pub data Case { accounts: Map<Text, Account> }
+
+pub type BadCase = duplicate_bank(Text) | shared_amendment_id(Text) | refused(bank: Text, Refusal)
+
+pub BadCase is Shown {
+  fn text(self) -> Text {
+    match self {
+      :duplicate_bank(name) => "the bank \"{name}\" is listed twice"
+      :shared_amendment_id(id) => "two banks have an amendment \"{id}\""
+      :refused(bank, reason) => "{bank}: {reason}"
+    }
+  }
+}
+
+// An unknown field is refused, since a misspelled "penalty" or "amendments" would count as none.
+pub fn Case.read(source: [u8]) -> Case {
+  file = json.decode_strict<CaseFile>(source)
+  policy = Policy(file.policy)
+  var accounts = Map<Text, Account>(), ids = Set<Text>()
+  for bank in file.banks {
+    if accounts.has(bank.name) { fail BadCase.duplicate_bank(bank.name) }
+    accounts[bank.name] = bank.open(policy) catch reason { fail BadCase.refused(bank.name, reason) }
+
+    // An undo names only the amendment, so its id has to say which bank is meant.
+    for amendment in bank.amendments {
+      if not ids.add(amendment.id) { fail BadCase.shared_amendment_id(amendment.id) }
+    }
+  }
+
+  Case { accounts }
+}
+
+fn BankRecord.open(self, policy: Policy) -> Account {
+  var opened = Account()
+  for filing in @filings { opened.file(policy, filing) }
+  for amendment in @amendments { opened.amend(amendment) }
+  opened
+}
+
+pub fn Case.undo(edit self, id: Str) {
+  for _, edit bank in @accounts {
+    if bank.has_amendment(id) { return bank.undo(id) }
+  }
+
+  fail Refusal.unknown_amendment(id)
+}

@@ -1,0 +1,45 @@
+import tasks
+import ./reserves/corrections
+
+const island: Str = embed "../examples/island.json"
+
+fn Case.nets(self) -> List<Text> {
+  @accounts.map((name, bank) => "{name} {corrections.totals(bank.reassess()).net_to_bank}")
+}
+
+test "each bank's amendments are applied, and can be undone by id" {
+  var case = Case.read(island)
+  expect case.nets() == ["Harbour Bank -2.80", "Reef Savings 4.20"]
+  case.undo("R-1")
+  expect case.nets() == ["Harbour Bank -2.80", "Reef Savings 0.00"]
+  expect case.undo("R-1") fails :unknown_amendment("R-1")
+}
+
+test "banks and amendments have their own names" {
+  expect Case.read(island.replace("Reef Savings", "Harbour Bank")) fails :duplicate_bank(_)
+  expect Case.read(island.replace("R-1", "H-1")) fails :shared_amendment_id("H-1")
+}
+
+test "a figure that's out of range, too fine or misnamed is refused" {
+  (good, bad) = each(
+    ("104000", "-104000"),
+    ("67.90", "67.905"),
+    ("0.10", "10"),
+    ("0.146", "0.05"),
+    ("365\n", "0\n"),
+    (`"carry_periods": 2`, `"carry_periods": -1`),
+    (`"end": "2026-02-01"`, `"end": "2026-01-01"`),
+    (`"penalty": 3.50`, `"penalties": 3.50`),
+    (`"demand": 830000`, `"demand": 830000, "demand": 1`),
+  )
+  expect Case.read(island.replace(good, bad)) fails json.Error { .. }
+}
+
+test "a damaged file is refused or assessed, with no panic or hang" (at: u16, new_byte: u8?) {
+  var source = copy island.bytes
+  index = Int(at) % source.size
+  if new_byte is some(byte) { source[index] = byte } else { source.truncate(index) }
+  _ = tasks.isolated(limits: tasks.Limits { cpu: :total(1s), memory: 1 << 28 }, () => {
+    Case.read(source).nets().size catch _ { 0 }
+  })
+}
