@@ -1,7 +1,7 @@
 // Judges a bank's history from its first period to its last. Findings depend on nothing but the
 // positions, so a corrected history is judged just as if it had been reported that way at first.
 import ./carryover { Carryover, Draw }
-import ./money { Amount, AnnualRate, MoneyDays, Volume }
+import ./money { Amount, AnnualRate, Money, MoneyDays, Volume }
 import ./policy { Period, Terms }
 
 // What a bank had to hold in a period, and what it held.
@@ -27,6 +27,13 @@ pub data Finding {
 pub fn Finding.penalty(self) -> Amount { @breach?.penalty else 0 }
 pub fn Finding.shortfall(self) -> Volume { @breach?.shortfall else 0 }
 pub fn Finding.carried_in(self) -> MoneyDays { @draws.sum(draw => draw.amount) }
+pub fn Finding.average_required(self) -> Money { daily_average(@required, @period) }
+pub fn Finding.average_held(self) -> Money { daily_average(@held, @period) }
+
+// This is only for display.
+fn daily_average(total: Volume, period: Period) -> Money {
+  Money.units(total.div(period.days(), :half_up).units)
+}
 
 // Returns a finding for each position. They have to be consecutive periods, in order.
 pub fn assess(history: [Position]) -> List<Finding> {
