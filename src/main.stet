@@ -3,6 +3,7 @@ import cli
 import io
 import system
 import ./case_file { Case }
+import ./json_report
 import ./text_report
 
 // Reassesses banks' reserve compliance after their amendments. With no FILE, it reads standard
@@ -10,6 +11,7 @@ import ./text_report
 data Options {
   file: cli.File?,
   undo: List<Text>,  // leave out this amendment
+  json: Bool,        // print JSON, which also says where each carried surplus came from
 }
 
 Options is cli.Cli { file as "FILE", undo as "--undo ID" }
@@ -17,7 +19,7 @@ Options is cli.Cli { file as "FILE", undo as "--undo ID" }
 fn report_on(source: [u8], options: Options) -> Text {
   var case = Case.read(source)
   for id in options.undo { case.undo(id) }
-  text_report.render(case)
+  if options.json { json_report.render(case) } else { text_report.render(case) }
 }
 
 fn complain(exit_code: u8, message: Str) -> u8 {

@@ -1,4 +1,5 @@
 // These tests run the real main on a simulated machine.
+import json
 import server/scenarios { CommandResult, run_command, start_command }
 
 const island: Str = embed "../examples/island.json"
@@ -23,6 +24,31 @@ test "undoing the amendments gives the report of a case that never had them" wit
     expect undone.stdout.count("by 0.00 and interest by 0.00. Nothing is owed") == 2
   })
 }
+
+test "JSON has both findings, and traces each carried surplus" with scenarios {
+  expected = """
+    \{"start":"2026-01-19","end":"2026-01-25","outcome":"new_breach",
+    "original":\{"average_required":100000.00,"average_held":97000.00,
+    "required":700000.00,"held":679000.00,
+    "carried_in":[\{"period":"2026-01-05","amount":21000.00}],"carried_out":0.00,"interest":67.90},
+    "revised":\{"average_required":100000.00,"average_held":97000.00,
+    "required":700000.00,"held":679000.00,
+    "carried_in":[\{"period":"2026-01-05","amount":7000.00}],"carried_out":0.00,
+    "breach":\{"shortfall":14000.00,"offense":1,"rate":0.03650000,"penalty":1.40},"interest":67.90},
+    "paid":\{"interest":67.90,"penalty":0.00},"penalty_correction":1.40,"interest_correction":0.00}
+    """
+  with_tool(() => {
+    output = run_command("case --json").stdout
+    report = json.parse(output)
+    harbour = report.at("banks").item(0)
+    expect harbour.at("name").text() == "Harbour Bank"
+    expect without_spaces(harbour.at("periods").item(2).json()) == without_spaces(expected)
+    expect without_spaces(harbour.at("totals").json())
+      == `{"interest_correction":2.10,"penalty_correction":4.90,"net_to_bank":-2.80}`
+  })
+}
+
+fn without_spaces(text: Str) -> Text { text.replace(" ", "").replace("\n", "") }
 
 test "a case may have no banks, and a bank no filings" with scenarios {
   with_tool(() => {

@@ -1,0 +1,74 @@
+// Writes a case's findings and corrections for other programs to read.
+import json { Json }
+import time { Date }
+import ./case_file { Case }
+import ./reserves/assessment { Breach, Finding }
+import ./reserves/corrections { Outcome, Paid, Reassessed, Totals }
+import ./reserves/money { Money, MoneyDays }
+
+data Report is Json { banks: List<BankReport> }
+data BankReport { name: Text, periods: List<PeriodReport>, totals: Totals }
+
+data PeriodReport {
+  start: Date,
+  end: Date,
+  outcome: Outcome,
+  original: FindingReport,
+  revised: FindingReport,
+  paid: Paid,
+  penalty_correction: Money,
+  interest_correction: Money,
+}
+
+data FindingReport {
+  average_required: Money,
+  average_held: Money,
+  required: MoneyDays,
+  held: MoneyDays,
+  carried_in: List<Source>,
+  carried_out: MoneyDays,
+  breach: Breach?,
+  interest: Money,
+}
+
+data Source { period: Date, amount: MoneyDays }
+
+pub fn render(case: Case) -> Text {
+  var banks = List<BankReport>()
+  for name, bank in case.accounts {
+    history = bank.reassess()
+    periods = history.map(period => period_report(period, history))
+    banks.push(BankReport { name, periods, totals: corrections.totals(history) })
+  }
+
+  json.pretty(json.encode(Report { banks })) + "\n"
+}
+
+fn period_report(period: Reassessed, history: [Reassessed]) -> PeriodReport {
+  PeriodReport {
+    start: period.revised.period.start,
+    end: period.revised.period.end,
+    outcome: period.outcome(),
+    original: finding_report(period.original, history),
+    revised: finding_report(period.revised, history),
+    paid: period.paid,
+    penalty_correction: period.penalty_correction(),
+    interest_correction: period.interest_correction(),
+  }
+}
+
+fn finding_report(finding: Finding, history: [Reassessed]) -> FindingReport {
+  FindingReport {
+    average_required: finding.average_required(),
+    average_held: finding.average_held(),
+    required: finding.required,
+    held: finding.held,
+    carried_in: finding.draws.map(draw => Source {
+      period: history[draw.from].revised.period.start,
+      amount: draw.amount,
+    }),
+    carried_out: finding.carried_out,
+    breach: finding.breach,
+    interest: finding.interest,
+  }
+}
