@@ -1,0 +1,61 @@
+#!/usr/bin/env python3
+"""Runs the built program, $PROGRAM, on cases far larger than an island's, whose answers are known."""
+import json
+import os
+import subprocess
+import time
+from datetime import date, timedelta
+from decimal import Decimal
+
+
+def make_case(banks, periods, days, reach):
+    """Each bank holds 1,100 a day, then 900, against 1,000 as filed. Its amendments raise the
+    requirement to 1,100 in the first half, and so take away the surplus that covered the second."""
+    starts = [date(1950, 1, 2) + timedelta(days * at) for at in range(periods)]
+    terms = {
+        "ratios": {"demand": 0.1}, "carry_limit": 0.1, "carry_periods": reach,
+        "penalty_scale": [3.6, 7.2], "lookback_periods": reach,
+        "required_interest": 0, "excess_interest": 0, "days_in_year": 360,
+    }
+    calendar = [{"start": str(s), "end": str(s + timedelta(days - 1))} for s in starts]
+    filings = [
+        {"period": str(start), "deposits": {"demand": 10000}, "paid": {"interest": 0},
+         "holdings": [1100 if at < periods // 2 else 900] * days}
+        for at, start in enumerate(starts)
+    ]
+    records = [
+        {"name": f"Bank {bank}", "filings": filings, "amendments": [
+            {"id": f"{bank}-{start}", "period": str(start), "deposits": {"demand": 11000}}
+            for start in starts[:periods // 2]
+        ]}
+        for bank in range(banks)
+    ]
+    return {"policy": [{"terms": terms, "periods": calendar}], "banks": records}
+
+
+def run(*arguments):
+    began = time.monotonic()
+    command = [os.environ["PROGRAM"], "case.json", *arguments]
+    output = subprocess.run(command, check=True, stdout=subprocess.PIPE, text=True).stdout
+    print(f"  {' '.join(arguments) or 'text'}: {time.monotonic() - began:.1f} s")
+    return output
+
+
+def check(banks, periods, days):
+    print(f"{banks} banks, {periods} periods of {days} days")
+    with open("case.json", "w") as file:
+        json.dump(make_case(banks, periods, days, reach=periods), file)
+
+    # A first offense costs 1 a day, and each repeat 2.
+    owed = days * (periods - 1)
+    assert run().count(f"The bank owes {owed:,}.00.") == banks
+
+    # One surplus comes back, and covers one period.
+    report = json.loads(run("--json", "--undo", "0-1950-01-02"), parse_float=Decimal)
+    nets = [bank["totals"]["net_to_bank"] for bank in report["banks"]]
+    assert nets == [2 * days - owed] + [-owed] * (banks - 1)
+    assert not any("breach" in period["original"] for period in report["banks"][0]["periods"])
+
+
+check(banks=30, periods=2600, days=14)
+check(banks=1, periods=36500, days=1)
