@@ -1,6 +1,6 @@
 // Judges a bank's history from its first period to its last. Findings depend on nothing but the
 // positions, so a corrected history is judged just as if it had been reported that way at first.
-import ./carryover { Carryover, Draw }
+import ./carryover { Carryover, Draw, drawn }
 import ./money { Amount, AnnualRate, Money, MoneyDays, Volume }
 import ./policy { Period, Terms }
 
@@ -37,8 +37,19 @@ fn daily_average(total: Volume, period: Period) -> Money {
 
 // Returns a finding for each position. They have to be consecutive periods, in order.
 pub fn assess(history: [Position]) -> List<Finding> {
+  claim result.size == history.size
+
+  // A carried surplus is used once.
+  claim every from in 0..result.size { spent(result, from) <= result[from].carried_out.units }
+
   var findings = List<Finding>(), carryover = Carryover()
   for at, position in history {
+    invariant findings.size == at
+    invariant every from: Int {
+      spent(findings, from) + carryover.left_of(from)
+        <= if 0 <= from < at { findings[from].carried_out.units } else { 0 }
+    }
+
     draws = carryover.draw(at, position.deficit())
     finding = judge(position, draws, findings)
     carryover.add(at, finding.carried_out, position.terms.carry_periods)
@@ -46,6 +57,11 @@ pub fn assess(history: [Position]) -> List<Finding> {
   }
 
   findings
+}
+
+// The cents of one period's surplus that all of these periods used.
+pub spec fn spent(findings: [Finding], from: Int) -> Int {
+  findings.sum(finding => drawn(finding.draws, from))
 }
 
 fn judge(position: Position, take draws: List<Draw>, earlier: [Finding]) -> Finding {

@@ -13,8 +13,24 @@ pub type Carryover { lots: List<Lot> }
 
 pub fn Carryover.new() -> Carryover { Carryover { lots: [] } }
 
+// The cents of one period's surplus that these draws spend.
+pub spec fn drawn(draws: [Draw], from: Int) -> Int {
+  draws.sum(draw => if draw.from == from { draw.amount.units } else { 0 })
+}
+
+// The cents of one period's surplus that are left.
+pub spec fn Carryover.left_of(self, from: Int) -> Int { left_in(@lots, from) }
+
+spec fn left_in(lots: [Lot], from: Int) -> Int {
+  lots.sum(lot => if lot.from == from { lot.left.units } else { 0 })
+}
+
 // Keeps a period's surplus for this many of the periods after it.
 pub fn Carryover.add(edit self, from: Size, amount: Volume, periods: Size) {
+  claim every other: Int {
+    @left_of(other) == (old self).left_of(other) + if other == from { amount.units } else { 0 }
+  }
+
   lot = Lot { from, usable_through: from + periods, left: amount }
   at = @lots.partition_point(other => other.usable_through <= lot.usable_through)
   @lots.insert(at, lot)
@@ -23,6 +39,12 @@ pub fn Carryover.add(edit self, from: Size, amount: Volume, periods: Size) {
 // Spends as much as it can on a period's deficit. Periods have to come in order, since this forgets
 // what has lapsed.
 pub fn Carryover.draw(edit self, period: Size, deficit: Volume) -> List<Draw> {
+  claim every from: Int {
+    drawn(result, from) + @left_of(from) <= (old self).left_of(from)
+  }
+
+  claim result.sum(draw => draw.amount.units) <= deficit.units
+
   @lots.retain(lot => period <= lot.usable_through and lot.left > 0)
 
   var draws = List<Draw>(), needed = deficit
