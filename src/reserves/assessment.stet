@@ -42,6 +42,14 @@ pub fn assess(history: [Position]) -> List<Finding> {
   // A carried surplus is used once.
   claim every from in 0..result.size { spent(result, from) <= result[from].carried_out.units }
 
+  // It's used only after it was earned, and within its allowed periods.
+  claim every at in 0..result.size {
+    every draw in result[at].draws { may_use(history, at, draw.from) }
+  }
+
+  // No period is in breach while any surplus that it could use is left.
+  claim every at in 0..result.size { nothing_withheld(history, result, at) }
+
   var findings = List<Finding>(), carryover = Carryover()
   for at, position in history {
     invariant findings.size == at
@@ -49,6 +57,22 @@ pub fn assess(history: [Position]) -> List<Finding> {
       spent(findings, from) + carryover.left_of(from)
         <= if 0 <= from < at { findings[from].carried_out.units } else { 0 }
     }
+
+    invariant every lot in carryover.lots {
+      lot.from < at and lot.usable_through == lot.from + history[lot.from].terms.carry_periods
+    }
+
+    invariant every from in 0..at {
+      if may_use(history, at, from) {
+        spent(findings, from) + carryover.left_of(from) == findings[from].carried_out.units
+      }
+    }
+
+    invariant every done in 0..at {
+      every draw in findings[done].draws { may_use(history, done, draw.from) }
+    }
+
+    invariant every done in 0..at { nothing_withheld(history, findings, done) }
 
     draws = carryover.draw(at, position.deficit())
     finding = judge(position, draws, findings)
@@ -62,6 +86,22 @@ pub fn assess(history: [Position]) -> List<Finding> {
 // The cents of one period's surplus that all of these periods used.
 pub spec fn spent(findings: [Finding], from: Int) -> Int {
   findings.sum(finding => drawn(finding.draws, from))
+}
+
+pub spec fn may_use(history: [Position], at: Int, from: Int) -> Bool {
+  0 <= from < at and from < history.size and at - from <= history[from].terms.carry_periods
+}
+
+pub spec fn nothing_withheld(history: [Position], findings: [Finding], at: Int) -> Bool {
+  if 0 <= at < findings.size and findings[at].breach is not none {
+    every from in 0..at {
+      if may_use(history, at, from) {
+        spent(findings[..at + 1], from) == findings[from].carried_out.units
+      }
+    }
+  } else {
+    true
+  }
 }
 
 fn judge(position: Position, take draws: List<Draw>, earlier: [Finding]) -> Finding {

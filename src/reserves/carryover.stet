@@ -5,11 +5,11 @@ import ./money { Volume }
 // A part of one period's surplus, spent on a later period's deficit.
 pub data Draw { from: Size, amount: Volume }
 
-data Lot { from: Size, usable_through: Int, left: Volume }
+pub data Lot { from: Size, usable_through: Int, left: Volume }
 
 // The lots are in the order that they're spent: the soonest to lapse first, and then the oldest.
 // That leaves the bank the most for later. It's only unlike oldest first after the terms change.
-pub type Carryover { lots: List<Lot> }
+pub type Carryover { pub readonly lots: List<Lot> }
 
 pub fn Carryover.new() -> Carryover { Carryover { lots: [] } }
 
@@ -45,10 +45,35 @@ pub fn Carryover.draw(edit self, period: Size, deficit: Volume) -> List<Draw> {
 
   claim result.sum(draw => draw.amount.units) <= deficit.units
 
+  // Nothing is lost until it lapses, and a deficit is left only if nothing else is.
+  claim every from: Int {
+    if (old @lots).all(lot => lot.from != from or period <= lot.usable_through) {
+      drawn(result, from) + @left_of(from) == (old self).left_of(from)
+    }
+  }
+
+  claim if result.sum(draw => draw.amount.units) < deficit.units {
+    every from: Int { @left_of(from) == 0 }
+  }
+
+  // Only what hasn't lapsed is spent, and no lot's life is extended.
+  claim every draw in result {
+    any lot in old @lots { lot.from == draw.from and period <= lot.usable_through }
+  }
+
+  claim every lot in @lots {
+    any was in old @lots {
+      was.from == lot.from and was.usable_through == lot.usable_through
+    }
+  }
+
   @lots.retain(lot => period <= lot.usable_through and lot.left > 0)
 
   var draws = List<Draw>(), needed = deficit
-  for edit lot in @lots {
+  for at, edit lot in @lots {
+    invariant needed == 0 or every done in @lots[..at] { done.left == 0 }
+    invariant draws.sum(draw => draw.amount.units) + needed.units == deficit.units
+
     if needed == 0 { break }
     amount = min(lot.left, needed)
     lot.left -= amount
