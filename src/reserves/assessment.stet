@@ -1,7 +1,7 @@
 // Judges a bank's history from its first period to its last. Findings depend on nothing but the
 // positions, so a corrected history is judged just as if it had been reported that way at first.
 import ./carryover { Carryover, Draw, drawn }
-import ./money { Amount, AnnualRate, Money, MoneyDays, Volume }
+import ./money { Amount, AnnualRate, Money, MoneyDays, Volume, is_nearest, rate_units }
 import ./policy { Period, Terms }
 
 // What a bank had to hold in a period, and what it held.
@@ -50,6 +50,9 @@ pub fn assess(history: [Position]) -> List<Finding> {
   // No period is in breach while any surplus that it could use is left.
   claim every at in 0..result.size { nothing_withheld(history, result, at) }
 
+  // Each period's figures follow from its position, and its offense from these same findings.
+  claim every at in 0..result.size { is_fair(result[at], history[at], result[..at]) }
+
   var findings = List<Finding>(), carryover = Carryover()
   for at, position in history {
     invariant findings.size == at
@@ -73,6 +76,7 @@ pub fn assess(history: [Position]) -> List<Finding> {
     }
 
     invariant every done in 0..at { nothing_withheld(history, findings, done) }
+    invariant every done in 0..at { is_fair(findings[done], history[done], findings[..done]) }
 
     draws = carryover.draw(at, position.deficit())
     finding = judge(position, draws, findings)
@@ -104,7 +108,56 @@ pub spec fn nothing_withheld(history: [Position], findings: [Finding], at: Int) 
   }
 }
 
+pub spec fn is_fair(finding: Finding, position: Position, earlier: [Finding]) -> Bool {
+  terms = position.terms.value
+  finding.period == position.period
+    and finding.required == position.required
+    and finding.held == position.held
+    and is_balanced(finding)
+    and carries_within_limit(finding, terms)
+    and earns_its_interest(finding, terms)
+    and pays_by_the_scale(finding, terms, earlier)
+}
+
+// Carried surplus and the shortfall make up exactly what wasn't held, so a bank that held enough
+// neither uses a surplus nor is in breach.
+pub spec fn is_balanced(finding: Finding) -> Bool {
+  carried_in = finding.draws.sum(draw => draw.amount.units)
+  missing = max(finding.required.units - finding.held.units, 0) - carried_in
+  match finding.breach {
+    some(breach) => missing > 0 and breach.shortfall.units == missing
+    none => missing == 0
+  }
+}
+
+pub spec fn carries_within_limit(finding: Finding, terms: Terms) -> Bool {
+  surplus = max(finding.held.units - finding.required.units, 0)
+  limit = finding.required.units * terms.carry_limit.units / rate_units
+  finding.carried_out.units == min(surplus, limit)
+}
+
+pub spec fn earns_its_interest(finding: Finding, terms: Terms) -> Bool {
+  excess = max(finding.held.units - finding.required.units, 0)
+  earned = (finding.held.units - excess) * terms.required_interest.units
+    + excess * terms.excess_interest.units
+  is_nearest(finding.interest, earned, rate_units * terms.days_in_year)
+}
+
+pub spec fn pays_by_the_scale(finding: Finding, terms: Terms, earlier: [Finding]) -> Bool {
+  breach = finding.breach else return true
+  recent = earlier[max(earlier.size - terms.lookback_periods, 0)..]
+  charged = breach.shortfall.units * breach.rate.units
+  breach.offense == 1 + recent.count(other => other.breach is not none)
+    and breach.rate == terms.penalty_scale[min(breach.offense, terms.penalty_scale.size) - 1]
+    and is_nearest(breach.penalty, charged, rate_units * terms.days_in_year)
+}
+
 fn judge(position: Position, take draws: List<Draw>, earlier: [Finding]) -> Finding {
+  proved require draws.sum(draw => draw.amount.units) <= position.deficit().units
+
+  claim result.draws == old draws
+  claim is_fair(result, position, earlier)
+
   shortfall = position.deficit() - draws.sum(draw => draw.amount)
   Finding {
     period: position.period,
@@ -142,6 +195,6 @@ fn breach_of(shortfall: Volume, terms: Terms, earlier: [Finding]) -> Breach {
 
 // Turns money-days times an annual rate, both in their units, into money.
 fn accrued(product: i128, terms: Terms) -> Amount {
-  money.nearest_cent(product, money.rate_units * terms.days_in_year)
+  money.nearest_cent(product, rate_units * terms.days_in_year)
     else panic("an AnnualRate is at most 100% a day")
 }
