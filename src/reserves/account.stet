@@ -27,6 +27,8 @@ data Revision { id: Text, at: Size, required: Volume }
 
 // `filed` and `paid` have an item for each period.
 pub type Account { filed: List<Position>, paid: List<Paid>, revisions: List<Revision> }
+  claim @paid.size == @filed.size
+  claim every revision in @revisions { revision.at < @filed.size }
 
 pub type Refusal =
   | not_in_calendar(Date)
@@ -58,6 +60,8 @@ pub fn Account.new() -> Account { Account { filed: [], paid: [], revisions: [] }
 
 // Adds the bank's next period. Its first may be any in the calendar.
 pub fn Account.file(edit self, policy: Policy, filing: Filing) fails Refusal {
+  claim if fails { identical(self, old self) }
+
   scheduled = policy.period_starting(filing.period) else fail :not_in_calendar(filing.period)
   period = scheduled.period
   if @filed.last() is some(last) and time.days_between(last.period.end, period.start) != 1 {
@@ -74,16 +78,33 @@ pub fn Account.file(edit self, policy: Policy, filing: Filing) fails Refusal {
 
 // Of a period's amendments, the latest that hasn't been undone is in effect.
 pub fn Account.amend(edit self, amendment: Amendment) fails Refusal {
+  claim if fails { identical(self, old self) }
+  claim identical(@filed, old @filed) and @paid == old @paid
+
   if @has_amendment(amendment.id) { fail :duplicate_amendment(amendment.id) }
 
-  at = @filed.find_where(position => position.period.start == amendment.period)
+  @revisions.push(checked(amendment, @filed))
+}
+
+fn checked(amendment: Amendment, filed: [Position]) -> Revision fails Refusal {
+  claim if succeeds {
+    result.id == amendment.id
+      and result.at < filed.size
+      and filed[result.at].period.start == amendment.period
+  }
+
+  at = filed.find_where(position => position.period.start == amendment.period)
     else fail :not_filed(amendment.period)
-  required = total_required(@filed[at].period, @filed[at].terms.value, amendment.deposits)
-  @revisions.push(Revision { id: amendment.id, at, required })
+  required = total_required(filed[at].period, filed[at].terms.value, amendment.deposits)
+  Revision { id: amendment.id, at, required }
 }
 
 // Withdraws any amendment, and not only the latest, as if it had never been made.
 pub fn Account.undo(edit self, id: Str) fails Refusal {
+  claim succeeds == (old self).has_amendment(id)
+  claim @revisions == (old @revisions).filter(revision => revision.id != id)
+  claim identical(@filed, old @filed) and @paid == old @paid
+
   if not @has_amendment(id) { fail :unknown_amendment(id) }
 
   @revisions.retain(revision => revision.id != id)
@@ -98,6 +119,10 @@ pub fn Account.findings(self) -> List<Finding> { assessment.assess(corrected(@fi
 
 // Sets each period's original and revised findings beside what was paid for it.
 pub fn Account.reassess(self) -> List<Reassessed> {
+  claim result.map(period => period.original) == assessment.assess(@filed)
+  claim result.map(period => period.revised) == @findings()
+  claim result.map(period => period.paid) == @paid
+
   original = assessment.assess(@filed)
   revised = @findings()
   List.filled_by(@filed.size, at => Reassessed {
@@ -109,14 +134,33 @@ pub fn Account.reassess(self) -> List<Reassessed> {
 
 // Records that every correction has been paid, so that none is asked for again.
 pub fn Account.settle(edit self) {
+  claim identical(@filed, old @filed) and @revisions == old @revisions
+
   @paid =
     @findings().map(finding => Paid { interest: finding.interest, penalty: finding.penalty() })
 }
 
 fn corrected(filed: [Position], revisions: [Revision]) -> List<Position> {
+  proved require every revision in revisions { revision.at < filed.size }
+
+  claim result.size == filed.size
+  claim every at in 0..filed.size {
+    identical(result[at], Position { ..filed[at], required: in_effect(filed[at], revisions, at) })
+  }
+
   var history = copy filed
   for revision in revisions { history[revision.at].required = revision.required }
   history
+}
+
+// A period's requirement comes from its latest amendment, or else from its filing.
+spec fn in_effect(filed: Position, revisions: [Revision], at: Int) -> Volume {
+  latest = revisions.last() else return filed.required
+  if latest.at == at {
+    latest.required
+  } else {
+    in_effect(filed, revisions[..revisions.size - 1], at)
+  }
 }
 
 fn total_held(holdings: [Amount]) -> Volume? {
