@@ -1,0 +1,68 @@
+// The terms that the claims on `assess` use. They repeat the rules without calling the code, so
+// that one slip can't change both.
+part of assessment
+
+// The cents of one period's surplus that all of these periods used.
+spec fn spent(findings: [Finding], from: Int) -> Int {
+  findings.sum(finding => drawn(finding.draws, from))
+}
+
+spec fn may_use(history: [Position], at: Int, from: Int) -> Bool {
+  0 <= from < at and from < history.size and at - from <= history[from].terms.carry_periods
+}
+
+spec fn nothing_withheld(history: [Position], findings: [Finding], at: Int) -> Bool {
+  if 0 <= at < findings.size and findings[at].breach is not none {
+    every from in 0..at {
+      if may_use(history, at, from) {
+        spent(findings[..at + 1], from) == findings[from].carried_out.units
+      }
+    }
+  } else {
+    true
+  }
+}
+
+spec fn is_fair(finding: Finding, position: Position, earlier: [Finding]) -> Bool {
+  terms = position.terms.value
+  finding.period == position.period
+    and finding.required == position.required
+    and finding.held == position.held
+    and is_balanced(finding)
+    and carries_within_limit(finding, terms)
+    and earns_its_interest(finding, terms)
+    and pays_by_the_scale(finding, terms, earlier)
+}
+
+// Carried surplus and the shortfall make up exactly what wasn't held, so a bank that held enough
+// neither uses a surplus nor is in breach.
+spec fn is_balanced(finding: Finding) -> Bool {
+  carried_in = finding.draws.sum(draw => draw.amount.units)
+  missing = max(finding.required.units - finding.held.units, 0) - carried_in
+  match finding.breach {
+    some(breach) => missing > 0 and breach.shortfall.units == missing
+    none => missing == 0
+  }
+}
+
+spec fn carries_within_limit(finding: Finding, terms: Terms) -> Bool {
+  surplus = max(finding.held.units - finding.required.units, 0)
+  limit = finding.required.units * terms.carry_limit.units / rate_units
+  finding.carried_out.units == min(surplus, limit)
+}
+
+spec fn earns_its_interest(finding: Finding, terms: Terms) -> Bool {
+  excess = max(finding.held.units - finding.required.units, 0)
+  earned = (finding.held.units - excess) * terms.required_interest.units
+    + excess * terms.excess_interest.units
+  is_nearest(finding.interest, earned, rate_units * terms.days_in_year)
+}
+
+spec fn pays_by_the_scale(finding: Finding, terms: Terms, earlier: [Finding]) -> Bool {
+  breach = finding.breach else return true
+  recent = earlier[max(earlier.size - terms.lookback_periods, 0)..]
+  charged = breach.shortfall.units * breach.rate.units
+  breach.offense == 1 + recent.count(other => other.breach is not none)
+    and breach.rate == terms.penalty_scale[min(breach.offense, terms.penalty_scale.size) - 1]
+    and is_nearest(breach.penalty, charged, rate_units * terms.days_in_year)
+}
