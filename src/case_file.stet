@@ -1,7 +1,6 @@
 // Reads a policy and its banks' records from JSON, and opens an account for each bank.
 import json { Json }
-import ./reserves/account { Account, Amendment, Filing, Refusal }
-import ./reserves/policy { Policy, Regime }
+import ./reserves/reserves { Account, Amendment, Filing, Policy, Refusal, Regime }
 
 data CaseFile is Json { policy: List<Regime>, banks: List<BankRecord> }
 data BankRecord { name: Text, filings: List<Filing>, amendments: List<Amendment> = [] }

@@ -1,10 +1,9 @@
 import tasks
-import ./reserves/corrections
 
 const island: Str = embed "../examples/island.json"
 
 fn Case.nets(self) -> List<Text> {
-  @accounts.map((name, bank) => "{name} {corrections.totals(bank.reassess()).net_to_bank}")
+  @accounts.map((name, bank) => "{name} {reserves.totals(bank.reassess()).net_to_bank}")
 }
 
 test "each bank's amendments are applied, and can be undone by id" {

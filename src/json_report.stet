@@ -2,9 +2,7 @@
 import json { Json }
 import time { Date }
 import ./case_file { Case }
-import ./reserves/assessment { Breach, Finding }
-import ./reserves/corrections { Outcome, Paid, Reassessed, Totals }
-import ./reserves/money { Money, MoneyDays }
+import ./reserves/reserves { Breach, Finding, Money, MoneyDays, Outcome, Paid, Reassessed, Totals }
 
 data Report is Json { banks: List<BankReport> }
 data BankReport { name: Text, periods: List<PeriodReport>, totals: Totals }
@@ -38,7 +36,7 @@ pub fn render(case: Case) -> Text {
   for name, bank in case.accounts {
     history = bank.reassess()
     periods = history.map(period => period_report(period, history))
-    banks.push(BankReport { name, periods, totals: corrections.totals(history) })
+    banks.push(BankReport { name, periods, totals: reserves.totals(history) })
   }
 
   json.pretty(json.encode(Report { banks })) + "\n"

@@ -2,14 +2,13 @@
 import printf
 import unicode { Align }
 import ./case_file { Case }
-import ./reserves/assessment { Finding }
-import ./reserves/corrections { Outcome, Reassessed, Totals }
+import ./reserves/reserves { Finding, Outcome, Reassessed, Totals }
 
 pub fn render(case: Case) -> Text {
   var report = ""
   for name, bank in case.accounts {
     periods = bank.reassess()
-    totals = corrections.totals(periods)
+    totals = reserves.totals(periods)
     report.add("{printf.replace_control_chars(name)}\n\n")
     report.add("{findings_table(periods)}\n")
     report.add("{corrections_table(periods)}\n")

@@ -33,7 +33,7 @@ pub data Regime { terms: Terms, periods: List<Period> }
 pub Regime is Json
 
 // One period of the calendar.
-pub data Scheduled { period: Period, terms: Frozen<Terms> }
+internal data Scheduled { period: Period, terms: Frozen<Terms> }
 
 pub type Policy { calendar: Map<Date, Scheduled> }
 
@@ -47,7 +47,7 @@ pub BrokenCalendar is Shown {
 
 // Fails unless each period starts on the day after the one before it, since carryover and repeat
 // offenses are counted in periods.
-pub fn Policy.new(regimes: [Regime]) -> Policy {
+pub fn Policy.new(regimes: [Regime]) -> Policy fails BrokenCalendar {
   var calendar = Map<Date, Scheduled>(), last_end: Date? = none
   for regime in regimes {
     terms = Frozen.of(regime.terms)
@@ -64,7 +64,7 @@ pub fn Policy.new(regimes: [Regime]) -> Policy {
   Policy { calendar }
 }
 
-pub fn Policy.period_starting(self, start: Date) -> Scheduled? { @calendar.get(start) }
+internal fn Policy.period_starting(self, start: Date) -> Scheduled? { @calendar.get(start) }
 
 pub type BadReport = unknown_category(Text) | missing_category(Text) | too_large
 

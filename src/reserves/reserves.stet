@@ -1,0 +1,46 @@
+// Reassesses banks' past reserve compliance after they amend their deposit reports. Make a Policy,
+// file each period in a bank's Account, amend or undo, and then call `Account.reassess`.
+pub module
+
+import ./account
+import ./assessment
+import ./carryover
+import ./corrections
+import ./money
+import ./policy
+
+pub type Money = money.Money
+pub type Amount = money.Amount
+pub type MoneyDays = money.MoneyDays
+pub type Volume = money.Volume
+pub type Rate = money.Rate
+pub type Share = money.Share
+pub type AnnualRate = money.AnnualRate
+pub type DaysInYear = money.DaysInYear
+
+pub type Policy = policy.Policy
+pub type Regime = policy.Regime
+pub type Terms = policy.Terms
+pub type PenaltyScale = policy.PenaltyScale
+pub type Period = policy.Period
+pub type Deposits = policy.Deposits
+pub type BrokenCalendar = policy.BrokenCalendar
+pub type BadReport = policy.BadReport
+
+pub type Account = account.Account
+pub type Filing = account.Filing
+pub type Amendment = account.Amendment
+pub type Refusal = account.Refusal
+
+pub type Finding = assessment.Finding
+pub type Breach = assessment.Breach
+pub type Draw = carryover.Draw
+
+pub type Paid = corrections.Paid
+pub type Reassessed = corrections.Reassessed
+pub type Outcome = corrections.Outcome
+pub type Totals = corrections.Totals
+pub type TotalTooLarge = corrections.TotalTooLarge
+
+// Adds up a bank's corrections.
+pub fn totals(periods: [Reassessed]) -> Totals fails TotalTooLarge { corrections.totals(periods) }
