@@ -25,3 +25,20 @@ SPEC.md is a brief, so these were decided here. Each changes what a bank owes.
 5. Undoing an amendment restores every earlier figure to the cent.
 6. Nothing is paid twice: a correction is exactly what's due less what was already paid.
 7. An amendment changes no period before the one that it amends.
+
+## Other rules
+- A requirement is rounded once, to the cent, as a daily average. Each period's penalty and interest
+  are rounded once too. A half goes up. The carryover limit is rounded down.
+- There's no tolerance: a cent short for a day is a breach and counts as an offense, even if its
+  penalty rounds to nothing.
+- Carried surplus is applied automatically, even if it covers only part of a deficit. What lapses
+  soonest is spent first, and then the oldest. A deficit is never carried.
+- A surplus keeps the limit and lifetime of the period that earned it. A breach is judged by the
+  scale and lookback of its own period, and counts breaches from earlier regimes too.
+- Interest is paid on what was really held, even in a breach. A surplus earns none where it's used.
+- Negative holdings and rates, a penalty scale that falls, and annual rates above 100% a day are
+  refused.
+- A report has to list exactly the categories that have ratios, with 0 for an empty one.
+- An amendment changes deposits only. Its id has to be unique in a case file. In the library, an id
+  is free again after an undo.
+- An undo doesn't take back a payment. If the amendment was settled, the opposite correction is due.
