@@ -1,152 +1,298 @@
-// Compares an account with a slow model, through generated histories, amendments and undos. The
-// model works in whole cents, overwrites reports, and shares no code with the library.
+// Compares an account with a slow model, through generated policies, filings, amendments and undos.
+// The model works in whole cents, overwrites reports, and shares no code with the library.
 import ./account { Account, Amendment, Filing }
 import ./assessment
-import ./corrections { Paid }
+import ./corrections { Paid, Reassessed }
 import ./money { Amount, Money, Rate }
-import ./policy { Policy, Regime, Terms }
+import ./policy { Period, Policy, Regime, Terms }
 import ./samples { day, deposits_of, span }
 
 type Few = Int where 0 <= it <= 3
 type Percent = Int where 0 <= it <= 100
 
+// On such small balances, only a high rate shows a wrong number of days in the year.
+type AnnualPercent = Int where 0 <= it <= 9_000
+type YearDays = Int where 360 <= it <= 366
+
+// How much each penalty rate is above the one before it.
+type Rises = List<AnnualPercent> where 1 <= it.size <= 4
+
 // Holdings and requirements are both near 1,000 cents, so surpluses and deficits often meet.
 type Balance = Int where 900 <= it <= 1_150
 type Demand = Int where 8_500 <= it <= 10_500
 type Savings = Int where 0 <= it <= 2_000
+type DemandPercent = Int where 9 <= it <= 11
+type SavingsPercent = Int where 0 <= it <= 8
+
+data Rules {
+  demand_percent: DemandPercent,
+  savings_percent: SavingsPercent,
+  limit_percent: Percent,
+  life: Few,
+  rises: Rises,
+  lookback: Few,
+  required_percent: AnnualPercent,
+  excess_percent: AnnualPercent,
+  year_days: YearDays,
+}
 
 data Report { demand: Demand, savings: Savings }
 
-// Every period has its own terms and length.
 data Sketch {
   report: Report,
   first_balance: Balance,
   other_balance: Balance,
   other_days: Few,
-  limit_percent: Percent,
-  life: Few,
-  lookback: Few,
-  required_percent: Percent,
-  excess_percent: Percent,
+  interest_paid: u8,
+  penalty_paid: u8,
 }
 
-type History = List<Sketch> where 1 <= it.size <= 12
-type Step = amend(id: Few, period: u8, Report) | undo(Few) | settle
+data Era { rules: Rules, sketches: List<Sketch> } where 1 <= sketches.size <= 3
 
-data Figures { carried_in: Int, carried_out: Int, shortfall: Int, penalty: Int, interest: Int }
+// The bank misses the calendar's first `skipped` periods, unless that would leave it none.
+data History { eras: List<Era>, skipped: Few } where 1 <= eras.size <= 12
 
-const penalty_percents = [700, 1_900, 5_300]
+type Step = file | amend(id: Few, period: u8, Report) | undo(Few) | settle
+
+// One period, with all that the model needs to judge it.
+data Row { first_day: Int, rules: Rules, sketch: Sketch }
+
+// The periods that the bank has to file.
+fn History.rows(self) -> List<Row> {
+  var rows = List<Row>(), first_day = 0
+  for era in @eras {
+    for sketch in era.sketches {
+      rows.push(Row { first_day, rules: era.rules, sketch })
+      first_day += 1 + sketch.other_days
+    }
+  }
+
+  copy rows[min(@skipped, rows.size - 1)..]
+}
+
+// A period whose surplus was used, and how many cents of it.
+data Source { period: Period, cents: Int }
+
+data Figures {
+  period: Period,
+  average_required: Int,
+  average_held: Int,
+  required: Int,
+  held: Int,
+  sources: List<Source>,
+  carried_in: Int,
+  carried_out: Int,
+  shortfall: Int,
+  offense: Int?,
+  rate: Rate?,
+  penalty: Int,
+  interest: Int,
+}
 
 fn rounded(numerator: Int, denominator: Int) -> Int {
   (2 * numerator + denominator) / (2 * denominator)
 }
 
-fn model(history: [Sketch]) -> List<Figures> {
+fn percent(number: Int) -> Rate { Rate.units(number * 1_000_000) }
+
+fn Row.period(self) -> Period { span(@first_day, 1 + @sketch.other_days) }
+
+fn model(rows: [Row]) -> List<Figures> {
   var figures = List<Figures>(), unspent = List<Int>()
-  for now, sketch in history {
-    average = rounded(10 * sketch.report.demand + 5 * sketch.report.savings, 100)
-    required = average * (1 + sketch.other_days)
+  for now, row in rows {
+    Row { rules, sketch, .. } = row
+    weighed =
+      rules.demand_percent * sketch.report.demand + rules.savings_percent * sketch.report.savings
+    average_required = rounded(weighed, 100)
+    required = average_required * (1 + sketch.other_days)
     held = sketch.first_balance + sketch.other_balance * sketch.other_days
     earlier = List.filled_by(now, at => at)
+    in_time = earlier.filter(at => now - at <= rows[at].rules.life)
 
-    // Spends a cent at a time, from whichever surplus lapses first.
-    var carried_in = 0
-    while held + carried_in < required {
-      usable = earlier.filter(at => unspent[at] > 0 and now - at <= history[at].life)
-      from = usable.min_by(at => at + history[at].life) else break
+    // Spends a cent at a time, from whichever surplus lapses first, and notes where each came from.
+    var origins = List<Int>()
+    while held + origins.size < required {
+      usable = in_time.filter(at => unspent[at] > 0)
+      from = usable.min_by(at => (at + rows[at].rules.life, at)) else break
       unspent[from] -= 1
-      carried_in += 1
+      origins.push(from)
     }
 
-    shortfall = max(required - held - carried_in, 0)
-    repeats = earlier.count(at => now - at <= sketch.lookback and figures[at].shortfall > 0)
+    shortfall = max(required - held - origins.size, 0)
+    offense = 1 + earlier.count(at => now - at <= rules.lookback and figures[at].shortfall > 0)
+    penalty_percent = rules.rises.first_items(offense).sum(rise => Int(rise))
     excess = max(held - required, 0)
-    earned = (held - excess) * sketch.required_percent + excess * sketch.excess_percent
-    carried_out = min(excess, required * sketch.limit_percent / 100)
+    earned = (held - excess) * rules.required_percent + excess * rules.excess_percent
+    carried_out = min(excess, required * rules.limit_percent / 100)
     unspent.push(carried_out)
     figures.push(Figures {
-      carried_in,
+      period: row.period(),
+      average_required,
+      average_held: rounded(held, 1 + sketch.other_days),
+      required,
+      held,
+      sources: origins
+        .chunks_by(from => from)
+        .map(run => Source { period: rows[run[0]].period(), cents: run.size }),
+      carried_in: origins.size,
       carried_out,
       shortfall,
-      penalty: rounded(shortfall * penalty_percents[min(repeats, 2)], 100 * 365),
-      interest: rounded(earned, 100 * 365),
+      offense: if shortfall > 0 { offense } else { none },
+      rate: if shortfall > 0 { percent(penalty_percent) } else { none },
+      penalty: rounded(shortfall * penalty_percent, 100 * rules.year_days),
+      interest: rounded(earned, 100 * rules.year_days),
     })
   }
 
   figures
 }
 
-fn percent(number: Int) -> Rate { Rate.units(number * 1_000_000) }
-
 fn Report.deposits(self) -> policy.Deposits {
   deposits_of(Money.units(@demand), Money.units(@savings))
 }
 
-fn Sketch.terms(self) -> Terms {
+fn Rules.terms(self) -> Terms {
   Terms {
-    ratios: Map.of_pairs([("demand", 0.1), ("time", 0.05)]),
+    ratios: Map.of_pairs([
+      ("time", percent(@savings_percent)),
+      ("demand", percent(@demand_percent)),
+    ]),
     carry_limit: percent(@limit_percent),
     carry_periods: @life,
-    penalty_scale: [7, 19, 53],
+    penalty_scale: List.filled_by(
+      @rises.size,
+      at => percent(@rises[..at + 1].sum(rise => Int(rise))),
+    ),
     lookback_periods: @lookback,
     required_interest: percent(@required_percent),
     excess_interest: percent(@excess_percent),
-    days_in_year: 365,
+    days_in_year: @year_days,
   }
 }
 
-fn first_day(history: [Sketch], at: Size) -> Int { history[..at].sum(s => 1 + s.other_days) }
+fn History.policy(self) -> Policy {
+  var regimes = List<Regime>(), first_day = 0
+  for era in @eras {
+    var periods = List<Period>()
+    for sketch in era.sketches {
+      periods.push(span(first_day, 1 + sketch.other_days))
+      first_day += 1 + sketch.other_days
+    }
 
-fn account_of(history: [Sketch]) -> Account {
-  policy = Policy(List.filled_by(history.size, at => Regime {
-    terms: history[at].terms(),
-    periods: [span(first_day(history, at), 1 + history[at].other_days)],
-  }))
-
-  var filed = Account()
-  for at, sketch in history {
-    var holdings: List<Amount> = [Money.units(sketch.first_balance)]
-    holdings.grow_by(sketch.other_days, Money.units(sketch.other_balance))
-    filed.file(policy, Filing {
-      period: day(first_day(history, at)),
-      deposits: sketch.report.deposits(),
-      holdings,
-      paid: Paid { interest: 0 },
-    })
+    regimes.push(Regime { terms: era.rules.terms(), periods })
   }
 
+  Policy(regimes)
+}
+
+fn Row.filing(self) -> Filing {
+  var holdings: List<Amount> = [Money.units(@sketch.first_balance)]
+  holdings.grow_by(@sketch.other_days, Money.units(@sketch.other_balance))
+  Filing {
+    period: day(@first_day),
+    deposits: @sketch.report.deposits(),
+    holdings,
+    paid: Paid {
+      interest: Money.units(@sketch.interest_paid),
+      penalty: Money.units(@sketch.penalty_paid),
+    },
+  }
+}
+
+fn Row.amendment(self, id: Str, report: Report) -> Amendment {
+  Amendment { id, period: day(@first_day), deposits: report.deposits() }
+}
+
+fn account_of(policy: Policy, rows: [Row]) -> Account {
+  var filed = Account()
+  for row in rows { filed.file(policy, row.filing()) }
   filed
 }
 
-fn figures_of(finding: assessment.Finding) -> Figures {
-  Figures {
+fn figures_of(findings: [assessment.Finding]) -> List<Figures> {
+  findings.map(finding => Figures {
+    period: finding.period,
+    average_required: finding.average_required().units,
+    average_held: finding.average_held().units,
+    required: finding.required.units,
+    held: finding.held.units,
+    sources: finding.draws.map(draw => Source {
+      period: findings[draw.from].period,
+      cents: draw.amount.units,
+    }),
     carried_in: finding.carried_in().units,
     carried_out: finding.carried_out.units,
     shortfall: finding.shortfall().units,
+    offense: finding.breach?.offense,
+    rate: finding.breach?.rate,
     penalty: finding.penalty().units,
     interest: finding.interest.units,
-  }
+  })
 }
 
 data Change { id: Few, at: Size, report: Report }
+data Payment { interest: Int, penalty: Int }
 
-fn rewritten(history: [Sketch], changes: [Change]) -> List<Sketch> {
-  var latest = copy history
-  for change in changes { latest[change.at].report = change.report }
+fn rewritten(rows: [Row], changes: [Change]) -> List<Row> {
+  var latest = copy rows
+  for change in changes { latest[change.at].sketch.report = change.report }
   latest
 }
 
-test "an account agrees with the model after every step" (history: History, steps: List<Step>) {
-  var real = account_of(history), changes = List<Change>()
-  var paid = List.filled(history.size, (0, 0))
+fn expect_agreement(
+  periods: [Reassessed],
+  original: [Figures],
+  revised: [Figures],
+  paid: [Payment],
+) {
+  expect figures_of(periods.map(period => period.original)) == original
+  expect figures_of(periods.map(period => period.revised)) == revised
+  for at, period in periods {
+    expect period.interest_correction().units == revised[at].interest - paid[at].interest
+    expect period.penalty_correction().units == revised[at].penalty - paid[at].penalty
+    expect (period.outcome() is :breach | :cleared_breach) == (original[at].shortfall > 0)
+    expect (period.outcome() is :breach | :new_breach) == (revised[at].shortfall > 0)
+  }
+
+  totals = corrections.totals(periods)
+  interest = revised.sum(due => due.interest) - paid.sum(payment => payment.interest)
+  penalty = revised.sum(due => due.penalty) - paid.sum(payment => payment.penalty)
+  expect totals.interest_correction.units == interest
+  expect totals.penalty_correction.units == penalty
+  expect totals.net_to_bank.units == interest - penalty
+}
+
+// The last `unfiled` periods are left for the steps to file.
+test "an account agrees with the model after every step" (
+  history: History,
+  unfiled: Few,
+  steps: List<Step>,
+) {
+  policy = history.policy()
+  rows = history.rows()
+  original = model(rows)
+  var filed = max(rows.size - unfiled, 1)
+  var real = account_of(policy, rows[..filed]), changes = List<Change>()
+  var paid = rows.map(row => Payment {
+    interest: row.sketch.interest_paid,
+    penalty: row.sketch.penalty_paid,
+  })
+
   for step in steps + [:settle] {
     match step {
+      :file => if filed < rows.size {
+        real.file(policy, rows[filed].filing())
+        filed += 1
+      } else {
+        expect real.file(policy, rows[filed - 1].filing()) fails :out_of_sequence(_)
+      }
       :amend(id, period, report) => {
-        at = Int(period) % history.size
-        start = day(first_day(history, at))
-        amendment = Amendment { id: "{id}", period: start, deposits: report.deposits() }
+        at = Int(period) % rows.size
+        amendment = rows[at].amendment("{id}", report)
         if changes.any(change => change.id == id) {
           expect real.amend(amendment) fails :duplicate_amendment(_)
+        } else if at >= filed {
+          expect real.amend(amendment) fails :not_filed(_)
         } else {
           real.amend(amendment)
           changes.push(Change { id, at, report })
@@ -160,18 +306,14 @@ test "an account agrees with the model after every step" (history: History, step
       }
       :settle => {
         real.settle()
-        paid = model(rewritten(history, changes)).map(due => (due.interest, due.penalty))
+        for at, due in model(rewritten(rows[..filed], changes)) {
+          paid[at] = Payment { interest: due.interest, penalty: due.penalty }
+        }
       }
     }
 
-    expected = model(rewritten(history, changes))
-    periods = real.reassess()
-    expect periods.map(period => figures_of(period.original)) == model(history)
-    expect periods.map(period => figures_of(period.revised)) == expected
-    for at, period in periods {
-      expect period.interest_correction().units == expected[at].interest - paid[at].0
-      expect period.penalty_correction().units == expected[at].penalty - paid[at].1
-    }
+    revised = model(rewritten(rows[..filed], changes))
+    expect_agreement(real.reassess(), original[..filed], revised, paid[..filed])
   }
 }
 
@@ -180,15 +322,11 @@ test "an amendment leaves earlier periods alone, and its undo restores the rest"
   period: u8,
   report: Report,
 ) {
-  var real = account_of(history)
+  rows = history.rows()
+  var real = account_of(history.policy(), rows)
   before = real.reassess()
-  at = Int(period) % history.size
-  real.amend(Amendment {
-    id: "a",
-    period: day(first_day(history, at)),
-    deposits: report.deposits(),
-  })
-
+  at = Int(period) % rows.size
+  real.amend(rows[at].amendment("a", report))
   expect real.reassess()[..at] == before[..at]
   real.undo("a")
   expect real.reassess() == before
