@@ -48,6 +48,31 @@ test "JSON has both findings, and traces each carried surplus" with scenarios {
   })
 }
 
+// Harbour Bank's second week now has a surplus of 0.04 money-days, which is 0.57 of a cent a day.
+test "reports round an average, and JSON names each of several sources" with scenarios {
+  case = island.replace("98000", "98000.04")
+  with_tool(() => {
+    expect run_command("", input: case).stdout
+      .lines()
+      .has("2026-01-12    100,000.00  100,000.01         0.00          0.04        0.00  compliant")
+
+    report = json.parse(run_command("--json", input: case).stdout)
+    harbour = report.at("banks").item(0).at("periods")
+    expect harbour.item(1).at("revised").at("average_held").json() == "100000.01"
+    expect without_spaces(harbour.item(2).at("revised").at("carried_in").json())
+      == `[{"period":"2026-01-05","amount":7000.00},{"period":"2026-01-12","amount":0.04}]`
+  })
+}
+
+test "JSON dates a surplus rightly for a bank that starts late in the calendar" with scenarios {
+  with_tool(() => {
+    report = json.parse(run_command("case --json").stdout)
+    reef = report.at("banks").item(1).at("periods")
+    expect without_spaces(reef.item(1).at("revised").at("carried_in").json())
+      == `[{"period":"2026-01-19","amount":7000.00}]`
+  })
+}
+
 fn without_spaces(text: Str) -> Text { text.replace(" ", "").replace("\n", "") }
 
 test "a case may have no banks, and a bank no filings" with scenarios {
@@ -77,6 +102,50 @@ test "a mistake is named, and no report is printed" with scenarios {
       == refusal(`"banks[0].filings[0].holdings[1]": can't be negative`)
     expect run_command("x")
       == CommandResult { exit_code: 2, stderr: "reserves: \"x\": no such file or folder\n" }
+  })
+}
+
+test "a refused filing, amendment or total says what's wrong" with scenarios {
+  most = "92233720368547758.07"
+  (good, bad, message) = each(
+    ("Reef Savings", "Harbour Bank", `the bank "Harbour Bank" is listed twice`),
+    ("R-1", "H-1", `two banks have an amendment "H-1"`),
+    (
+      `"period": "2026-01-12"`,
+      `"period": "2026-01-13"`,
+      "Harbour Bank: no period starts on 2026-01-13",
+    ),
+    (
+      `"period": "2026-01-12"`,
+      `"period": "2026-01-19"`,
+      "Harbour Bank: period 2026-01-19 doesn't follow the one filed before it",
+    ),
+    (
+      `"R-1", "period": "2026-01-19"`,
+      `"R-1", "period": "2026-01-12"`,
+      "Reef Savings: no report was filed for a period that starts on 2026-01-12",
+    ),
+    (
+      `, "savings": 740000`,
+      "",
+      `Reef Savings: period 2026-01-19: the deposit category "savings" isn't reported`,
+    ),
+    (
+      "101000",
+      most,
+      "Harbour Bank: period 2026-01-05: the holdings are too large to count in cents",
+    ),
+    ("70.00", most, "the corrections are too large to count in cents"),
+  )
+  with_tool(() => {
+    expect run_command("", input: island.replace(good, bad)) == refusal(message)
+  })
+}
+
+test "a wrong option ends the tool with 2" with scenarios {
+  with_tool(() => {
+    expect run_command("case --redo")
+      == CommandResult { exit_code: 2, stderr: "reserves: unknown option --redo (see --help)\n" }
   })
 }
 

@@ -19,6 +19,17 @@ test "holding exactly enough complies, and a cent less for a day doesn't" {
     == Breach { shortfall: 0.01, offense: 1, rate: 0.36, penalty: 0 }
 }
 
+test "an average holding is shown to the nearest cent, and a half goes up" {
+  findings = assess(holding([10_000.04, 10_000.05, 10_000.06, 10_000.15]))
+  expect findings.map(f => f.average_held()) == [1_000, 1_000.01, 1_000.01, 1_000.02]
+}
+
+test "an average that rounds up to the requirement is still a breach" {
+  finding = assess(holding([9_999.95]))[0]
+  expect finding.average_held() == finding.average_required()
+  expect finding.shortfall() == 0.05
+}
+
 test "a surplus is carried up to the limit" {
   expect shortfalls(holding([10_400, 8_000])) == [0, 1_600]
   expect shortfalls(holding([15_000, 8_000])) == [0, 1_000]
