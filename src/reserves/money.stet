@@ -26,6 +26,10 @@ pub fn nearest_cent(numerator: i128, denominator: Int) -> Amount? {
   require numerator >= 0, denominator >= 1
 
   claim if result is some(amount) { is_nearest(amount, numerator, denominator) }
+  claim match result {
+    some(amount) => amount.units == rounded(numerator, denominator)
+    none => not is_countable(rounded(numerator, denominator))
+  }
 
   rounds_up = 2 * (numerator % denominator) >= denominator
   cents = try Int.of(numerator / denominator + if rounds_up { 1 } else { 0 })
@@ -37,6 +41,17 @@ pub spec fn is_nearest(amount: Money, numerator: Int, denominator: Int) -> Bool 
   -denominator < 2 * (amount.units * denominator - numerator) <= denominator
 }
 
+// The whole number that's nearest to a fraction, with a half going up.
+pub spec fn rounded(numerator: Int, denominator: Int) -> Int {
+  require denominator >= 1
+
+  (2 * numerator + denominator).floor_div(2 * denominator)
+}
+
+// Says that this many cents fit in Money.
+pub spec fn is_countable(cents: Int) -> Bool { Int.min_value() <= cents <= Int.max_value() }
+
+expect Rate.units(rate_units) == 1
 expect nearest_cent(149, 100) == 0.01
 expect nearest_cent(150, 100) == 0.02
 expect nearest_cent(250, 100) == 0.03

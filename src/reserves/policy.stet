@@ -1,7 +1,7 @@
 // The central bank's calendar of maintenance periods, and the terms that apply in each.
 import json { Json }
 import time { Date }
-import ./money { Amount, AnnualRate, DaysInYear, Share }
+import ./money { Amount, AnnualRate, DaysInYear, Share, is_countable }
 
 // The annual penalty rates for a first offense, a second and so on. The last one applies from then
 // on. If a scale could fall, clearing a breach could raise a later penalty.
@@ -81,6 +81,9 @@ pub BadReport is Shown {
 // Returns the average balance that a bank with these deposits has to hold. A report has to list
 // exactly the categories that have ratios, or a misspelling would lower the requirement.
 pub fn Terms.requirement(self, deposits: Deposits) -> Amount fails BadReport {
+  claim succeeds == (@has_same_categories(deposits) and is_countable(@daily_cents(deposits)))
+  claim if succeeds { result.units == @daily_cents(deposits) }
+
   var total: i128 = 0
   for category, amount in deposits {
     ratio = @ratios.get(category) else fail :unknown_category(category)
@@ -92,4 +95,16 @@ pub fn Terms.requirement(self, deposits: Deposits) -> Amount fails BadReport {
   }
 
   money.nearest_cent(total, money.rate_units) else fail :too_large
+}
+
+pub spec fn Terms.has_same_categories(self, deposits: Deposits) -> Bool {
+  (every category, _ in deposits { @ratios.has(category) })
+    and every category, _ in @ratios { deposits.has(category) }
+}
+
+// The daily requirement: each category's deposits times its ratio, added up and then rounded.
+pub spec fn Terms.daily_cents(self, deposits: Deposits) -> Int {
+  weighed =
+    deposits.entry_list().sum(entry => entry.value.units * (@ratios.get(entry.key)?.units else 0))
+  money.rounded(weighed, money.rate_units)
 }
