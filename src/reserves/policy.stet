@@ -25,7 +25,15 @@ pub data Terms {
 // The days from start to end, including both.
 pub data Period { start: Date, end: Date } where start <= end, "can't end before it starts"
 
-pub fn Period.days(self) -> Int { time.days_between(@start, @end) + 1 }
+pub fn Period.days(self) -> Int {
+  claim result == time.epoch_day(@end) - time.epoch_day(@start) + 1 and result >= 1
+
+  time.days_between(@start, @end) + 1
+}
+
+pub spec fn Period.follows(self, previous: Period) -> Bool {
+  time.epoch_day(@start) == time.epoch_day(previous.end) + 1
+}
 
 // A run of periods that have the same terms.
 pub data Regime { terms: Terms, periods: List<Period> }
@@ -36,6 +44,7 @@ pub Regime is Json
 internal data Scheduled { period: Period, terms: Frozen<Terms> }
 
 pub type Policy { calendar: Map<Date, Scheduled> }
+  claim every start, scheduled in @calendar { scheduled.period.start == start }
 
 pub data BrokenCalendar { previous_end: Date, start: Date }
 
@@ -48,10 +57,41 @@ pub BrokenCalendar is Shown {
 // Fails unless each period starts on the day after the one before it, since carryover and repeat
 // offenses are counted in periods.
 pub fn Policy.new(regimes: [Regime]) -> Policy fails BrokenCalendar {
+  claim succeeds == is_unbroken(periods_of(regimes))
+
+  // Each period has the terms of its own regime, and there are no other periods.
+  claim if succeeds {
+    every regime in regimes {
+      every period in regime.periods {
+        is_scheduled(result.period_starting(period.start), period, regime.terms)
+      }
+    }
+  }
+
+  claim if succeeds { result.calendar.size == periods_of(regimes).size }
+
   var calendar = Map<Date, Scheduled>(), last_end: Date? = none
-  for regime in regimes {
+  for done, regime in regimes {
+    invariant has_reached(calendar, last_end, periods_of(regimes[..done]))
+    invariant every earlier in regimes[..done] {
+      schedules(calendar, earlier.periods, earlier.terms)
+    }
+
     terms = Frozen.of(regime.terms)
-    for period in regime.periods {
+    for at, period in regime.periods {
+      invariant has_reached(calendar, last_end, periods_of(regimes[..done]) + regime.periods[..at])
+      invariant every earlier in regimes[..done] {
+        schedules(calendar, earlier.periods, earlier.terms)
+      }
+
+      invariant schedules(calendar, regime.periods[..at], regime.terms)
+
+      prove periods_of(regimes)
+        == periods_of(regimes[..done]) + regime.periods + periods_of(regimes[done + 1..])
+      spec seen = periods_of(regimes[..done]) + regime.periods[..at]
+      prove periods_of(regimes)[seen.size] == period
+      prove if seen.size > 0 { periods_of(regimes)[seen.size - 1] == seen[seen.size - 1] }
+      prove period.days() >= 1
       if last_end is some(previous_end) and time.days_between(previous_end, period.start) != 1 {
         fail BrokenCalendar { previous_end, start: period.start }
       }
@@ -62,6 +102,32 @@ pub fn Policy.new(regimes: [Regime]) -> Policy fails BrokenCalendar {
   }
 
   Policy { calendar }
+}
+
+spec fn periods_of(regimes: [Regime]) -> [Period] { regimes.flat_map(regime => regime.periods) }
+
+spec fn is_unbroken(periods: [Period]) -> Bool {
+  every at in 1..periods.size { periods[at].follows(periods[at - 1]) }
+}
+
+spec fn is_scheduled(found: Scheduled?, period: Period, terms: Terms) -> Bool {
+  found is some(scheduled)
+    and scheduled.period == period
+    and identical(scheduled.terms.value, terms)
+}
+
+spec fn schedules(calendar: Map<Date, Scheduled>, periods: [Period], terms: Terms) -> Bool {
+  every period in periods { is_scheduled(calendar.get(period.start), period, terms) }
+}
+
+// No period so far starts after the last one's end, so the next can't overwrite any of them.
+spec fn has_reached(calendar: Map<Date, Scheduled>, last_end: Date?, periods: [Period]) -> Bool {
+  is_unbroken(periods)
+    and calendar.size == periods.size
+    and last_end == periods.last()?.end
+    and every start, _ in calendar {
+      last_end is some(end) and time.epoch_day(start) <= time.epoch_day(end)
+    }
 }
 
 internal fn Policy.period_starting(self, start: Date) -> Scheduled? { @calendar.get(start) }
