@@ -1,10 +1,12 @@
 // One bank's reserve account. What was first filed is never overwritten and no finding is stored,
 // so undoing an amendment only has to forget it.
+part account_rules
+
 import json { Json }
 import time { Date }
 import ./assessment { Finding, Position }
 import ./corrections { Paid, Reassessed }
-import ./money { Amount, MoneyDays, Volume }
+import ./money { Amount, MoneyDays, Volume, is_countable }
 import ./policy { BadReport, Deposits, Period, Policy, Terms }
 
 // A period's record from before any amendment.
@@ -29,6 +31,7 @@ data Revision { id: Text, at: Size, required: Volume }
 pub type Account { filed: List<Position>, paid: List<Paid>, revisions: List<Revision> }
   claim @paid.size == @filed.size
   claim every revision in @revisions { revision.at < @filed.size }
+  claim every at in 1..@filed.size { @filed[at].period.follows(@filed[at - 1].period) }
 
 pub type Refusal =
   | not_in_calendar(Date)
@@ -60,7 +63,15 @@ pub fn Account.new() -> Account { Account { filed: [], paid: [], revisions: [] }
 
 // Adds the bank's next period. Its first may be any in the calendar.
 pub fn Account.file(edit self, policy: Policy, filing: Filing) fails Refusal {
+  claim succeeds == can_file(old @filed, policy, filing)
   claim if fails { identical(self, old self) }
+  claim @revisions == old @revisions
+  claim if succeeds { @paid == old @paid + [filing.paid] }
+  claim if succeeds {
+    @filed.last() is some(added)
+      and identical(@filed, old @filed + [added])
+      and is_as_filed(added, policy, filing)
+  }
 
   scheduled = policy.period_starting(filing.period) else fail :not_in_calendar(filing.period)
   period = scheduled.period
@@ -153,22 +164,20 @@ fn corrected(filed: [Position], revisions: [Revision]) -> List<Position> {
   history
 }
 
-// A period's requirement comes from its latest amendment, or else from its filing.
-spec fn in_effect(filed: Position, revisions: [Revision], at: Int) -> Volume {
-  latest = revisions.last() else return filed.required
-  if latest.at == at {
-    latest.required
-  } else {
-    in_effect(filed, revisions[..revisions.size - 1], at)
-  }
-}
-
 fn total_held(holdings: [Amount]) -> Volume? {
+  claim match result {
+    some(total) => total.units == held_cents(holdings)
+    none => not is_countable(held_cents(holdings))
+  }
+
   cents = try Int.of(holdings.sum(holding => i128(holding.units)))
   MoneyDays.units(cents)
 }
 
 fn total_required(period: Period, terms: Terms, deposits: Deposits) -> Volume fails Refusal {
+  claim succeeds == is_valid_report(period, terms, deposits)
+  claim if succeeds { result.units == required_cents(period, terms, deposits) }
+
   average = terms.requirement(deposits) catch reason { fail :bad_report(period.start, reason) }
   cents = average.units.checked_mul(period.days()) else fail :bad_report(period.start, :too_large)
   MoneyDays.units(cents)
