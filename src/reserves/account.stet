@@ -32,6 +32,7 @@ pub type Account { filed: List<Position>, paid: List<Paid>, revisions: List<Revi
   claim @paid.size == @filed.size
   claim every revision in @revisions { revision.at < @filed.size }
   claim every at in 1..@filed.size { @filed[at].period.follows(@filed[at - 1].period) }
+  claim is_in_order(@filed)
 
 pub type Refusal =
   | not_in_calendar(Date)
@@ -89,8 +90,18 @@ pub fn Account.file(edit self, policy: Policy, filing: Filing) fails Refusal {
 
 // Of a period's amendments, the latest that hasn't been undone is in effect.
 pub fn Account.amend(edit self, amendment: Amendment) fails Refusal {
+  claim succeeds == (not (old self).has_amendment(amendment.id) and can_amend(@filed, amendment))
   claim if fails { identical(self, old self) }
   claim identical(@filed, old @filed) and @paid == old @paid
+  claim if succeeds { @revisions == old @revisions + [checked(amendment, @filed)] }
+  claim every id: Text {
+    @has_amendment(id) == ((old self).has_amendment(id) or (succeeds and id == amendment.id))
+  }
+
+  // It takes effect with its own deposits, and changes no other period's requirement.
+  claim if succeeds {
+    has_taken_effect(amendment, @filed, (old self).findings(), @findings())
+  }
 
   if @has_amendment(amendment.id) { fail :duplicate_amendment(amendment.id) }
 
@@ -98,11 +109,8 @@ pub fn Account.amend(edit self, amendment: Amendment) fails Refusal {
 }
 
 fn checked(amendment: Amendment, filed: [Position]) -> Revision fails Refusal {
-  claim if succeeds {
-    result.id == amendment.id
-      and result.at < filed.size
-      and filed[result.at].period.start == amendment.period
-  }
+  claim if is_in_order(filed) { succeeds == can_amend(filed, amendment) }
+  claim if succeeds { is_as_amended(result, filed, amendment) }
 
   at = filed.find_where(position => position.period.start == amendment.period)
     else fail :not_filed(amendment.period)
@@ -126,7 +134,19 @@ pub fn Account.has_amendment(self, id: Str) -> Bool {
 }
 
 // The findings on the corrected history, one for each period.
-pub fn Account.findings(self) -> List<Finding> { assessment.assess(corrected(@filed, @revisions)) }
+pub fn Account.findings(self) -> List<Finding> {
+  // This carries the claims on `assess` over to an account, even if findings come to be cached.
+  claim result == assessment.assess(corrected(@filed, @revisions))
+
+  claim result.size == @filed.size
+  claim every at, position in @filed {
+    result[at].period == position.period
+      and result[at].held == position.held
+      and result[at].required == in_effect(position, @revisions, at)
+  }
+
+  assessment.assess(corrected(@filed, @revisions))
+}
 
 // Sets each period's original and revised findings beside what was paid for it.
 pub fn Account.reassess(self) -> List<Reassessed> {

@@ -32,6 +32,52 @@ spec fn is_as_filed(position: Position, policy: Policy, filing: Filing) -> Bool 
       == required_cents(scheduled.period, scheduled.terms.value, filing.deposits)
 }
 
+// No two periods overlap, so a first day names only one.
+spec fn is_in_order(filed: [Position]) -> Bool {
+  opaque
+
+  every later in 0..filed.size {
+    every earlier in 0..later {
+      time.epoch_day(filed[earlier].period.end) < time.epoch_day(filed[later].period.start)
+    }
+  }
+}
+
+spec fn can_amend(filed: [Position], amendment: Amendment) -> Bool {
+  opaque
+
+  any position in filed {
+    position.period.start == amendment.period
+      and is_valid_report(position.period, position.terms.value, amendment.deposits)
+  }
+}
+
+spec fn is_as_amended(revision: Revision, filed: [Position], amendment: Amendment) -> Bool {
+  position = filed.get(revision.at) else return false
+  revision.id == amendment.id
+    and position.period.start == amendment.period
+    and revision.required.units
+      == required_cents(position.period, position.terms.value, amendment.deposits)
+}
+
+spec fn has_taken_effect(
+  amendment: Amendment,
+  filed: [Position],
+  before: [Finding],
+  after: [Finding],
+) -> Bool {
+  opaque
+
+  before.size == filed.size and after.size == filed.size and every at, position in filed {
+    after[at].required.units
+      == if position.period.start == amendment.period {
+        required_cents(position.period, position.terms.value, amendment.deposits)
+      } else {
+        before[at].required.units
+      }
+  }
+}
+
 // A period's requirement comes from its latest amendment, or else from its filing.
 spec fn in_effect(filed: Position, revisions: [Revision], at: Int) -> Volume {
   latest = revisions.last() else return filed.required
@@ -40,4 +86,10 @@ spec fn in_effect(filed: Position, revisions: [Revision], at: Int) -> Volume {
   } else {
     in_effect(filed, revisions[..revisions.size - 1], at)
   }
+}
+
+// Says that this account has the other's filings and amendments, apart from one amendment.
+pub spec fn Account.lacks_only(self, id: Str, other: Account) -> Bool {
+  identical(@filed, other.filed)
+    and @revisions == other.revisions.filter(revision => revision.id != id)
 }

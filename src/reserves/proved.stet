@@ -18,9 +18,11 @@ pub fn undo_leaves_no_trace(before: Account, undone: Amendment, kept: Amendment)
 
   var both = copy before, alone = copy before
   both.amend(undone) catch _ { return true }
+  prove alone.lacks_only(undone.id, both)
   both.amend(kept) catch _ { return true }
-  both.undo(undone.id) catch _ { return false }
   alone.amend(kept) catch _ { return false }
+  prove alone.lacks_only(undone.id, both)
+  both.undo(undone.id) catch _ { return false }
   prove identical(both, alone)
   both.reassess() == alone.reassess()
 }
