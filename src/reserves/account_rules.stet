@@ -90,6 +90,32 @@ spec fn in_effect(filed: Position, revisions: [Revision], at: Int) -> Volume {
 
 // Says that this account has the other's filings and amendments, apart from one amendment.
 pub spec fn Account.lacks_only(self, id: Str, other: Account) -> Bool {
-  identical(@filed, other.filed)
-    and @revisions == other.revisions.filter(revision => revision.id != id)
+  identical(@filed, other.filed) and @revisions == without(other.revisions, id)
+}
+
+// What has been paid for each period.
+pub spec fn Account.payments(self) -> [Paid] { @paid }
+
+spec fn without(revisions: [Revision], id: Str) -> [Revision] {
+  revisions.filter(revision => revision.id != id)
+}
+
+// Two amendments can be undone in either order.
+pub proof fn undos_commute(bank: Account, first: Str, second: Str) {
+  claim without(without(bank.revisions, first), second)
+    == without(without(bank.revisions, second), first)
+
+  removals_commute(bank.revisions, first, second)
+}
+
+proof fn removals_commute(revisions: [Revision], first: Str, second: Str) {
+  claim without(without(revisions, first), second) == without(without(revisions, second), first)
+
+  if revisions.last() is some(last) {
+    earlier = revisions[..revisions.size - 1]
+    removals_commute(earlier, first, second)
+    prove revisions == earlier + [last]
+    prove without(revisions, first) == without(earlier, first) + without([last], first)
+    prove without(revisions, second) == without(earlier, second) + without([last], second)
+  }
 }

@@ -1,5 +1,29 @@
 // Rules that span several calls. Each function makes the real calls, and is proved to return true.
-import ./account { Account, Amendment }
+import ./account { Account, Amendment, Filing }
+import ./policy { Policy }
+
+// Every call that can change an account. A new one belongs here too.
+pub type Call = file(Policy, Filing) | amend(Amendment) | undo(Text) | settle
+
+// Returns false if the account refuses it.
+fn Call.make(self, edit bank: Account) -> Bool {
+  match self {
+    :file(policy, filing) => bank.file(policy, filing) catch _ { return false }
+    :amend(amendment) => bank.amend(amendment) catch _ { return false }
+    :undo(id) => bank.undo(id) catch _ { return false }
+    :settle => bank.settle()
+  }
+
+  true
+}
+
+spec fn Call.names(self, id: Str) -> Bool {
+  match self {
+    :amend(amendment) => amendment.id == id
+    :undo(undone) => undone == id
+    :file(_, _) | :settle => false
+  }
+}
 
 // An amendment that was accepted can be undone, and then every figure is what it was.
 pub fn undo_restores_every_figure(before: Account, amendment: Amendment) -> Bool {
@@ -25,6 +49,52 @@ pub fn undo_leaves_no_trace(before: Account, undone: Amendment, kept: Amendment)
   both.undo(undone.id) catch _ { return false }
   prove identical(both, alone)
   both.reassess() == alone.reassess()
+}
+
+// However many filings, settlements and other amendments or undos came after an amendment, undoing
+// it gives the findings that they would have given without it. Each is accepted or refused alike.
+pub fn late_undo_leaves_no_trace(before: Account, undone: Amendment, calls: [Call]) -> Bool {
+  proved require every call in calls { not call.names(undone.id) }
+
+  claim result
+
+  var amended = copy before, plain = copy before
+  amended.amend(undone) catch _ { return true }
+  for at, call in calls {
+    invariant plain.lacks_only(undone.id, amended) and amended.has_amendment(undone.id)
+    invariant calls[..at].any(made => made is :settle) or plain.payments() == amended.payments()
+
+    if not make_on_both(call, edit plain, edit amended, undone.id) { return false }
+  }
+
+  amended.undo(undone.id) catch _ { return false }
+  if not calls.any(made => made is :settle) {
+    prove identical(amended, plain)
+    return amended.reassess() == plain.reassess()
+  }
+
+  // An undo doesn't take back a payment, so after a settlement only the findings are the same.
+  amended.reassess().map(period => period.original)
+      == plain.reassess().map(period => period.original)
+    and amended.reassess().map(period => period.revised)
+      == plain.reassess().map(period => period.revised)
+}
+
+// Returns true if both accounts accept the call, or both refuse it.
+fn make_on_both(call: Call, edit plain: Account, edit amended: Account, id: Str) -> Bool {
+  proved require plain.lacks_only(id, amended), amended.has_amendment(id), not call.names(id)
+
+  claim result
+  claim plain.lacks_only(id, amended) and amended.has_amendment(id)
+  claim if call is not :settle and (old plain).payments() == (old amended).payments() {
+    plain.payments() == amended.payments()
+  }
+
+  if call is :undo(other) {
+    proof account.undos_commute(amended, id, other)
+  }
+
+  call.make(edit plain) == call.make(edit amended)
 }
 
 // Once the corrections are settled, none is asked for again.
