@@ -166,6 +166,9 @@ pub fn Account.reassess(self) -> List<Reassessed> {
 // Records that every correction has been paid, so that none is asked for again.
 pub fn Account.settle(edit self) {
   claim identical(@filed, old @filed) and @revisions == old @revisions
+  claim every at, finding in @findings() {
+    @paid[at].interest == finding.interest and @paid[at].penalty == finding.penalty()
+  }
 
   @paid =
     @findings().map(finding => Paid { interest: finding.interest, penalty: finding.penalty() })

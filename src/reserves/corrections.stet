@@ -1,7 +1,7 @@
 // Compares what's due on the corrected history with what has already changed hands.
 import json { Json }
 import ./assessment { Finding }
-import ./money { Amount, Money }
+import ./money { Amount, Money, is_countable }
 
 // The interest that the bank has received for a period, and the penalty that it has paid.
 pub data Paid { interest: Amount, penalty: Amount = 0 }
@@ -12,14 +12,25 @@ pub Paid is Json
 pub data Reassessed { original: Finding, revised: Finding, paid: Paid }
 
 // More interest for the bank, or if it's negative, interest that the bank has to return.
-pub fn Reassessed.interest_correction(self) -> Money { @revised.interest - @paid.interest }
+pub fn Reassessed.interest_correction(self) -> Money {
+  claim @paid.interest.units + result.units == @revised.interest.units
+
+  @revised.interest - @paid.interest
+}
 
 // More penalty for the bank to pay, or if it's negative, a refund.
-pub fn Reassessed.penalty_correction(self) -> Money { @revised.penalty() - @paid.penalty }
+pub fn Reassessed.penalty_correction(self) -> Money {
+  claim @paid.penalty.units + result.units == penalty_due(@revised)
+
+  @revised.penalty() - @paid.penalty
+}
 
 pub type Outcome = compliant | breach | new_breach | cleared_breach
 
 pub fn Reassessed.outcome(self) -> Outcome {
+  claim (result is :breach | :cleared_breach) == (@original.breach is not none)
+  claim (result is :breach | :new_breach) == (@revised.breach is not none)
+
   outcome_of(@original.breach is not none, @revised.breach is not none)
 }
 
@@ -39,6 +50,9 @@ pub TotalTooLarge is Shown {
 }
 
 pub fn totals(periods: [Reassessed]) -> Totals {
+  claim succeeds == can_total(periods)
+  claim if succeeds { result.adds_up(periods) }
+
   interest = periods.sum(period => i128(period.interest_correction().units))
   penalty = periods.sum(period => i128(period.penalty_correction().units))
   Totals {
@@ -49,3 +63,30 @@ pub fn totals(periods: [Reassessed]) -> Totals {
 }
 
 fn in_cents(total: i128) -> Money { Money.units(Int.of(total) else fail TotalTooLarge {}) }
+
+spec fn penalty_due(finding: Finding) -> Int {
+  if finding.breach is some(breach) { breach.penalty.units } else { 0 }
+}
+
+// All the interest that's due less all that was paid, in cents.
+spec fn unpaid_interest(periods: [Reassessed]) -> Int {
+  periods.sum(period => period.revised.interest.units)
+    - periods.sum(period => period.paid.interest.units)
+}
+
+spec fn unpaid_penalties(periods: [Reassessed]) -> Int {
+  periods.sum(period => penalty_due(period.revised))
+    - periods.sum(period => period.paid.penalty.units)
+}
+
+pub spec fn can_total(periods: [Reassessed]) -> Bool {
+  interest = unpaid_interest(periods)
+  penalties = unpaid_penalties(periods)
+  is_countable(interest) and is_countable(penalties) and is_countable(interest - penalties)
+}
+
+pub spec fn Totals.adds_up(self, periods: [Reassessed]) -> Bool {
+  @interest_correction.units == unpaid_interest(periods)
+    and @penalty_correction.units == unpaid_penalties(periods)
+    and @net_to_bank.units == unpaid_interest(periods) - unpaid_penalties(periods)
+}

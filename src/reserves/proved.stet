@@ -106,3 +106,32 @@ pub fn nothing_is_paid_twice(before: Account) -> Bool {
   after.reassess()
     .all(period => period.interest_correction() == 0 and period.penalty_correction() == 0)
 }
+
+// Follows the money for one period through any calls. What had been paid at first, each correction
+// that was settled and the one that's still open add up to exactly what's due in the end.
+pub fn payments_add_up(before: Account, at: Size, calls: [Call]) -> Bool {
+  proved require at < before.payments().size
+
+  claim result
+
+  var bank = copy before
+  first = bank.reassess()[at].paid
+  var interest = i128(first.interest.units), penalty = i128(first.penalty.units)
+  for call in calls {
+    invariant at < bank.payments().size
+    invariant interest == bank.payments()[at].interest.units
+    invariant penalty == bank.payments()[at].penalty.units
+
+    if call is :settle {
+      settled = bank.reassess()[at]
+      interest += settled.interest_correction().units
+      penalty += settled.penalty_correction().units
+    }
+
+    _ = call.make(edit bank)
+  }
+
+  last = bank.reassess()[at]
+  interest + last.interest_correction().units == last.revised.interest.units
+    and penalty + last.penalty_correction().units == last.revised.penalty().units
+}

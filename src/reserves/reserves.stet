@@ -43,4 +43,9 @@ pub type Totals = corrections.Totals
 pub type TotalTooLarge = corrections.TotalTooLarge
 
 // Adds up a bank's corrections.
-pub fn totals(periods: [Reassessed]) -> Totals fails TotalTooLarge { corrections.totals(periods) }
+pub fn totals(periods: [Reassessed]) -> Totals fails TotalTooLarge {
+  claim succeeds == corrections.can_total(periods)
+  claim if succeeds { result.adds_up(periods) }
+
+  corrections.totals(periods)
+}
