@@ -119,3 +119,24 @@ proof fn removals_commute(revisions: [Revision], first: Str, second: Str) {
     prove without(revisions, second) == without(earlier, second) + without([last], second)
   }
 }
+
+// Says that two accounts' corrected histories begin with the same `count` periods.
+pub spec fn Account.starts_like(self, other: Account, count: Int) -> Bool {
+  count <= @filed.size and count <= other.filed.size and every at in 0..count {
+    identical(@filed[at], other.filed[at])
+      and in_effect(@filed[at], @revisions, at) == in_effect(other.filed[at], other.revisions, at)
+  }
+}
+
+pub proof fn first_findings_agree(one: Account, other: Account, count: Size) {
+  require one.starts_like(other, count)
+  require one.findings() returns _, other.findings() returns _
+
+  claim one.findings()[..count] == other.findings()[..count]
+
+  assessment.later_periods_are_ignored(
+    corrected(one.filed, one.revisions),
+    corrected(other.filed, other.revisions),
+    count,
+  )
+}

@@ -66,3 +66,43 @@ spec fn pays_by_the_scale(finding: Finding, terms: Terms, earlier: [Finding]) ->
     and breach.rate == terms.penalty_scale[min(breach.offense, terms.penalty_scale.size) - 1]
     and is_nearest(breach.penalty, charged, rate_units * terms.days_in_year)
 }
+
+// A finding depends on nothing that comes after its period.
+pub proof fn later_periods_are_ignored(one: [Position], other: [Position], count: Size) {
+  require count <= one.size, count <= other.size
+  require every at in 0..count { identical(one[at], other[at]) }
+  require assess(one) returns _, assess(other) returns _
+
+  claim assess(one)[..count] == assess(other)[..count]
+
+  runs_agree(one, other, count)
+  findings_are_kept(one, count, one.size)
+  findings_are_kept(other, count, other.size)
+}
+
+proof fn runs_agree(one: [Position], other: [Position], count: Size) {
+  require count <= one.size, count <= other.size
+  require every at in 0..count { identical(one[at], other[at]) }
+  require assess.given(one).reaches(count), assess.given(other).reaches(count)
+
+  claim identical(
+    assess.given(one).after(count).findings,
+    assess.given(other).after(count).findings,
+  )
+  claim identical(
+    assess.given(one).after(count).carryover,
+    assess.given(other).after(count).carryover,
+  )
+
+  if count > 0 { runs_agree(one, other, count - 1) }
+}
+
+proof fn findings_are_kept(history: [Position], count: Size, later: Size) {
+  require count <= later, assess.given(history).reaches(later)
+
+  claim assess.given(history).after(later).findings.size == later
+  claim assess.given(history).after(later).findings[..count]
+    == assess.given(history).after(count).findings
+
+  if later > 0 { findings_are_kept(history, min(count, later - 1), later - 1) }
+}

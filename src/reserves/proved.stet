@@ -25,6 +25,20 @@ spec fn Call.names(self, id: Str) -> Bool {
   }
 }
 
+// An amendment changes no figure of any period before the one that it amends.
+pub fn earlier_periods_are_untouched(before: Account, amendment: Amendment, at: Size) -> Bool {
+  claim result
+
+  was = before.reassess()
+  if at >= was.size or was[at].revised.period.start >= amendment.period { return true }
+
+  var after = copy before
+  after.amend(amendment) catch _ {}
+  now = after.reassess()
+  proof account.first_findings_agree(before, after, at + 1)
+  now[at] == was[at]
+}
+
 // An amendment that was accepted can be undone, and then every figure is what it was.
 pub fn undo_restores_every_figure(before: Account, amendment: Amendment) -> Bool {
   claim result
