@@ -52,6 +52,9 @@ pub fn assess(history: [Position]) -> List<Finding> {
   // No period is in breach while any surplus that it could use is left.
   claim every at in 0..result.size { nothing_withheld(history, result, at) }
 
+  // What lapses soonest is spent first, and then the oldest.
+  claim every at in 0..result.size { spends_in_order(history, result, at) }
+
   // Each period's figures follow from its position, and its offense from these same findings.
   claim every at in 0..result.size { is_fair(result[at], history[at], result[..at]) }
 
@@ -78,9 +81,16 @@ pub fn assess(history: [Position]) -> List<Finding> {
     }
 
     invariant every done in 0..at { nothing_withheld(history, findings, done) }
+    invariant every done in 0..at { spends_in_order(history, findings, done) }
     invariant every done in 0..at { is_fair(findings[done], history[done], findings[..done]) }
 
     draws = carryover.draw(at, position.deficit())
+    prove every draw in draws {
+      every from in 0..at {
+        if goes_first(history, from, draw.from) { carryover.left_of(from) == 0 }
+      }
+    }
+
     finding = judge(position, draws, findings)
     carryover.add(at, finding.carried_out, position.terms.carry_periods)
     findings.push(finding)

@@ -23,6 +23,24 @@ spec fn nothing_withheld(history: [Position], findings: [Finding], at: Int) -> B
   }
 }
 
+// A period draws on a surplus only once each usable one that goes before it is used up.
+spec fn spends_in_order(history: [Position], findings: [Finding], at: Int) -> Bool {
+  finding = findings.get(at) else return true
+  every draw in finding.draws {
+    every from in 0..at {
+      if may_use(history, at, from) and goes_first(history, from, draw.from) {
+        spent(findings[..at + 1], from) == findings[from].carried_out.units
+      }
+    }
+  }
+}
+
+spec fn goes_first(history: [Position], one: Int, other: Int) -> Bool {
+  one_ends = one + (history.get(one)?.terms.carry_periods else 0)
+  other_ends = other + (history.get(other)?.terms.carry_periods else 0)
+  one_ends < other_ends or (one_ends == other_ends and one < other)
+}
+
 spec fn is_fair(finding: Finding, position: Position, earlier: [Finding]) -> Bool {
   terms = position.terms.value
   finding.period == position.period

@@ -10,6 +10,18 @@ pub data Lot { from: Size, usable_through: Int, left: Volume }
 // The lots are in the order that they're spent: the soonest to lapse first, and then the oldest.
 // That leaves the bank the most for later. It's only unlike oldest first after the terms change.
 pub type Carryover { pub readonly lots: List<Lot> }
+  claim is_queued(@lots)
+
+spec fn is_queued(lots: [Lot]) -> Bool {
+  every later in 0..lots.size {
+    every earlier in 0..later { lots[earlier].goes_before(lots[later]) }
+  }
+}
+
+pub spec fn Lot.goes_before(self, other: Lot) -> Bool {
+  @usable_through < other.usable_through
+    or (@usable_through == other.usable_through and @from < other.from)
+}
 
 pub fn Carryover.new() -> Carryover { Carryover { lots: [] } }
 
@@ -27,6 +39,8 @@ spec fn left_in(lots: [Lot], from: Int) -> Int {
 
 // Keeps a period's surplus for this many of the periods after it.
 pub fn Carryover.add(edit self, from: Size, amount: Volume, periods: Size) {
+  proved require every lot in @lots { lot.from < from }
+
   claim every other: Int {
     @left_of(other) == (old self).left_of(other) + if other == from { amount.units } else { 0 }
   }
@@ -67,12 +81,22 @@ pub fn Carryover.draw(edit self, period: Size, deficit: Volume) -> List<Draw> {
     }
   }
 
+  // A lot is drawn on only when all that go before it are used up.
+  claim every draw in result {
+    any used in @lots {
+      used.from == draw.from and every lot in @lots { lot.left == 0 or not lot.goes_before(used) }
+    }
+  }
+
   @lots.retain(lot => period <= lot.usable_through and lot.left > 0)
 
   var draws = List<Draw>(), needed = deficit
   for at, edit lot in @lots {
     invariant needed == 0 or every done in @lots[..at] { done.left == 0 }
     invariant draws.sum(draw => draw.amount.units) + needed.units == deficit.units
+    invariant is_queued(@lots)
+    invariant draws.size == at and every done in 0..at { draws[done].from == @lots[done].from }
+    invariant every done in 0..at - 1 { @lots[done].left == 0 }
 
     if needed == 0 { break }
     amount = min(lot.left, needed)
