@@ -29,8 +29,18 @@ pub data Finding {
 pub fn Finding.penalty(self) -> Amount { @breach?.penalty else 0 }
 pub fn Finding.shortfall(self) -> Volume { @breach?.shortfall else 0 }
 pub fn Finding.carried_in(self) -> MoneyDays { @draws.sum(draw => draw.amount) }
-pub fn Finding.average_required(self) -> Money { daily_average(@required, @period) }
-pub fn Finding.average_held(self) -> Money { daily_average(@held, @period) }
+
+pub fn Finding.average_required(self) -> Money {
+  claim is_nearest(result, @required.units, @period.days())
+
+  daily_average(@required, @period)
+}
+
+pub fn Finding.average_held(self) -> Money {
+  claim is_nearest(result, @held.units, @period.days())
+
+  daily_average(@held, @period)
+}
 
 // This is only for display.
 fn daily_average(total: Volume, period: Period) -> Money {
