@@ -64,6 +64,7 @@ pub fn Account.new() -> Account { Account { filed: [], paid: [], revisions: [] }
 
 // Adds the bank's next period. Its first may be any in the calendar.
 pub fn Account.file(edit self, policy: Policy, filing: Filing) fails Refusal {
+  claim never panics
   claim succeeds == can_file(old @filed, policy, filing)
   claim if fails { identical(self, old self) }
   claim @revisions == old @revisions
@@ -90,6 +91,7 @@ pub fn Account.file(edit self, policy: Policy, filing: Filing) fails Refusal {
 
 // Of a period's amendments, the latest that hasn't been undone is in effect.
 pub fn Account.amend(edit self, amendment: Amendment) fails Refusal {
+  claim never panics
   claim succeeds == (not (old self).has_amendment(amendment.id) and can_amend(@filed, amendment))
   claim if fails { identical(self, old self) }
   claim identical(@filed, old @filed) and @paid == old @paid
@@ -120,6 +122,7 @@ fn checked(amendment: Amendment, filed: [Position]) -> Revision fails Refusal {
 
 // Withdraws any amendment, and not only the latest, as if it had never been made.
 pub fn Account.undo(edit self, id: Str) fails Refusal {
+  claim never panics
   claim succeeds == (old self).has_amendment(id)
   claim @revisions == (old @revisions).filter(revision => revision.id != id)
   claim identical(@filed, old @filed) and @paid == old @paid
@@ -150,6 +153,7 @@ pub fn Account.findings(self) -> List<Finding> {
 
 // Sets each period's original and revised findings beside what was paid for it.
 pub fn Account.reassess(self) -> List<Reassessed> {
+  claim never panics
   claim result.map(period => period.original) == assessment.assess(@filed)
   claim result.map(period => period.revised) == @findings()
   claim result.map(period => period.paid) == @paid
@@ -165,6 +169,7 @@ pub fn Account.reassess(self) -> List<Reassessed> {
 
 // Records that every correction has been paid, so that none is asked for again.
 pub fn Account.settle(edit self) {
+  claim never panics
   claim identical(@filed, old @filed) and @revisions == old @revisions
   claim every at, finding in @findings() {
     @paid[at].interest == finding.interest and @paid[at].penalty == finding.penalty()

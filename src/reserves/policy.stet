@@ -57,6 +57,7 @@ pub BrokenCalendar is Shown {
 // Fails unless each period starts on the day after the one before it, since carryover and repeat
 // offenses are counted in periods.
 pub fn Policy.new(regimes: [Regime]) -> Policy fails BrokenCalendar {
+  claim never panics
   claim succeeds == is_unbroken(periods_of(regimes))
 
   // Each period has the terms of its own regime, and there are no other periods.
@@ -152,6 +153,9 @@ pub fn Terms.requirement(self, deposits: Deposits) -> Amount fails BadReport {
 
   var total: i128 = 0
   for category, amount in deposits {
+    // Each product is below 2^90, and a Map has fewer than 2^32 entries, so the total fits.
+    invariant 0 <= total <= (deposits.size - _rest.size()) * (1 << 90)
+
     ratio = @ratios.get(category) else fail :unknown_category(category)
     total += i128(amount.units) * ratio.units
   }

@@ -44,6 +44,7 @@ pub type TotalTooLarge = corrections.TotalTooLarge
 
 // Adds up a bank's corrections.
 pub fn totals(periods: [Reassessed]) -> Totals fails TotalTooLarge {
+  claim never panics
   claim succeeds == corrections.can_total(periods)
   claim if succeeds { result.adds_up(periods) }
 
