@@ -57,6 +57,29 @@ test "a cleared breach stops counting" {
   expect account.penalties() == [0, 1, 2]
 }
 
+// See the first open question in NOTES.md.
+test "lower deposits lower the carryover limit, which can make a later breach" {
+  var account = account_holding([1_500, 900])
+  expect account.findings()[1].breach is none
+  account.amend(amendment_of("a", 0, 5_000))
+  expect account.reassess()[1].outcome() == :new_breach
+  expect account.findings()[1].shortfall() == 500
+}
+
+test "an undo after later filings and a settlement reverses what it cost in every period" {
+  var account = account_holding([1_100])
+  account.amend(amendment_of("a", 0, 11_000))
+  account.file(ten_day_policy(), filing_of(1, 900))
+  account.file(ten_day_policy(), filing_of(2, 1_000))
+  account.amend(amendment_of("b", 2, 11_000))
+  account.settle()
+  expect account.penalties() == [0, 1, 2]
+  account.undo("a")
+  expect account.penalties() == [0, 0, 1]
+  expect account.reassess().map(period => period.penalty_correction()) == [0, -1, -1]
+  expect account.reassess().map(period => period.interest_correction()) == [-0.09, 0, 0]
+}
+
 test "the latest amendment is in effect, and they can be undone in any order" {
   var account = account_holding([1_000])
   original = account.findings()

@@ -32,6 +32,21 @@ test "a period has the terms of its regime" {
   expect policy.period_starting(day(1)) is none
 }
 
+test "a period's days include a leap day, and run to the last date" {
+  (start, end, days) = each(
+    ("2028-02-28", "2028-03-01", 3),
+    ("2100-02-28", "2100-03-01", 2),
+    ("2026-12-31", "2027-01-01", 2),
+    ("9999-12-31", "9999-12-31", 1),
+  )
+  period = Period {
+    start: Date.parse(start) else panic("a valid date"),
+    end: Date.parse(end) else panic("a valid date"),
+  }
+
+  expect period.days() == days
+}
+
 test "a calendar has no gaps, overlaps or periods out of order" {
   start = each(15, 13, 0, -14)
   expect Policy([
