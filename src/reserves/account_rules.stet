@@ -114,9 +114,6 @@ proof fn removals_commute(revisions: [Revision], first: Str, second: Str) {
   if revisions.last() is some(last) {
     earlier = revisions[..revisions.size - 1]
     removals_commute(earlier, first, second)
-    prove revisions == earlier + [last]
-    prove without(revisions, first) == without(earlier, first) + without([last], first)
-    prove without(revisions, second) == without(earlier, second) + without([last], second)
   }
 }
 

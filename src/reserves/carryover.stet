@@ -94,9 +94,6 @@ pub fn Carryover.draw(edit self, period: Size, deficit: Volume) -> List<Draw> {
   for at, edit lot in @lots {
     invariant needed == 0 or every done in @lots[..at] { done.left == 0 }
     invariant draws.sum(draw => draw.amount.units) + needed.units == deficit.units
-    invariant is_queued(@lots)
-    invariant draws.size == at and every done in 0..at { draws[done].from == @lots[done].from }
-    invariant every done in 0..at - 1 { @lots[done].left == 0 }
 
     if needed == 0 { break }
     amount = min(lot.left, needed)

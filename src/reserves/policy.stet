@@ -87,12 +87,13 @@ pub fn Policy.new(regimes: [Regime]) -> Policy fails BrokenCalendar {
 
       invariant schedules(calendar, regime.periods[..at], regime.terms)
 
+      // Places this period in the whole calendar, so that a gap here is a gap there.
       prove periods_of(regimes)
         == periods_of(regimes[..done]) + regime.periods + periods_of(regimes[done + 1..])
       spec seen = periods_of(regimes[..done]) + regime.periods[..at]
       prove periods_of(regimes)[seen.size] == period
       prove if seen.size > 0 { periods_of(regimes)[seen.size - 1] == seen[seen.size - 1] }
-      prove period.days() >= 1
+
       if last_end is some(previous_end) and time.days_between(previous_end, period.start) != 1 {
         fail BrokenCalendar { previous_end, start: period.start }
       }

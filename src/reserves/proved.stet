@@ -61,6 +61,8 @@ pub fn undo_leaves_no_trace(before: Account, undone: Amendment, kept: Amendment)
   alone.amend(kept) catch _ { return false }
   prove alone.lacks_only(undone.id, both)
   both.undo(undone.id) catch _ { return false }
+
+  // The accounts themselves are the same, and not only their figures.
   prove identical(both, alone)
   both.reassess() == alone.reassess()
 }
