@@ -1,4 +1,6 @@
 // The central bank's calendar of maintenance periods, and the terms that apply in each.
+part policy_rules
+
 import json { Json }
 import time { Date }
 import ./money { Amount, AnnualRate, DaysInYear, Share, is_countable }
@@ -29,10 +31,6 @@ pub fn Period.days(self) -> Int {
   claim result == time.epoch_day(@end) - time.epoch_day(@start) + 1 and result >= 1
 
   time.days_between(@start, @end) + 1
-}
-
-pub spec fn Period.follows(self, previous: Period) -> Bool {
-  time.epoch_day(@start) == time.epoch_day(previous.end) + 1
 }
 
 // A run of periods that have the same terms.
@@ -106,32 +104,6 @@ pub fn Policy.new(regimes: [Regime]) -> Policy fails BrokenCalendar {
   Policy { calendar }
 }
 
-spec fn periods_of(regimes: [Regime]) -> [Period] { regimes.flat_map(regime => regime.periods) }
-
-spec fn is_unbroken(periods: [Period]) -> Bool {
-  every at in 1..periods.size { periods[at].follows(periods[at - 1]) }
-}
-
-spec fn is_scheduled(found: Scheduled?, period: Period, terms: Terms) -> Bool {
-  found is some(scheduled)
-    and scheduled.period == period
-    and identical(scheduled.terms.value, terms)
-}
-
-spec fn schedules(calendar: Map<Date, Scheduled>, periods: [Period], terms: Terms) -> Bool {
-  every period in periods { is_scheduled(calendar.get(period.start), period, terms) }
-}
-
-// No period so far starts after the last one's end, so the next can't overwrite any of them.
-spec fn has_reached(calendar: Map<Date, Scheduled>, last_end: Date?, periods: [Period]) -> Bool {
-  is_unbroken(periods)
-    and calendar.size == periods.size
-    and last_end == periods.last()?.end
-    and every start, _ in calendar {
-      last_end is some(end) and time.epoch_day(start) <= time.epoch_day(end)
-    }
-}
-
 internal fn Policy.period_starting(self, start: Date) -> Scheduled? { @calendar.get(start) }
 
 pub type BadReport = unknown_category(Text) | missing_category(Text) | too_large
@@ -166,16 +138,4 @@ pub fn Terms.requirement(self, deposits: Deposits) -> Amount fails BadReport {
   }
 
   money.nearest_cent(total, money.rate_units) else fail :too_large
-}
-
-pub spec fn Terms.has_same_categories(self, deposits: Deposits) -> Bool {
-  (every category, _ in deposits { @ratios.has(category) })
-    and every category, _ in @ratios { deposits.has(category) }
-}
-
-// The daily requirement: each category's deposits times its ratio, added up and then rounded.
-pub spec fn Terms.daily_cents(self, deposits: Deposits) -> Int {
-  weighed =
-    deposits.entry_list().sum(entry => entry.value.units * (@ratios.get(entry.key)?.units else 0))
-  money.rounded(weighed, money.rate_units)
 }

@@ -1,0 +1,45 @@
+// The terms that the claims on a calendar and a requirement use. They repeat the rules without
+// calling the code, so that one slip can't change both.
+part of policy
+
+pub spec fn Period.follows(self, previous: Period) -> Bool {
+  time.epoch_day(@start) == time.epoch_day(previous.end) + 1
+}
+
+spec fn periods_of(regimes: [Regime]) -> [Period] { regimes.flat_map(regime => regime.periods) }
+
+spec fn is_unbroken(periods: [Period]) -> Bool {
+  every at in 1..periods.size { periods[at].follows(periods[at - 1]) }
+}
+
+spec fn is_scheduled(found: Scheduled?, period: Period, terms: Terms) -> Bool {
+  found is some(scheduled)
+    and scheduled.period == period
+    and identical(scheduled.terms.value, terms)
+}
+
+spec fn schedules(calendar: Map<Date, Scheduled>, periods: [Period], terms: Terms) -> Bool {
+  every period in periods { is_scheduled(calendar.get(period.start), period, terms) }
+}
+
+// No period so far starts after the last one's end, so the next can't overwrite any of them.
+spec fn has_reached(calendar: Map<Date, Scheduled>, last_end: Date?, periods: [Period]) -> Bool {
+  is_unbroken(periods)
+    and calendar.size == periods.size
+    and last_end == periods.last()?.end
+    and every start, _ in calendar {
+      last_end is some(end) and time.epoch_day(start) <= time.epoch_day(end)
+    }
+}
+
+pub spec fn Terms.has_same_categories(self, deposits: Deposits) -> Bool {
+  (every category, _ in deposits { @ratios.has(category) })
+    and every category, _ in @ratios { deposits.has(category) }
+}
+
+// The daily requirement: each category's deposits times its ratio, added up and then rounded.
+pub spec fn Terms.daily_cents(self, deposits: Deposits) -> Int {
+  weighed =
+    deposits.entry_list().sum(entry => entry.value.units * (@ratios.get(entry.key)?.units else 0))
+  money.rounded(weighed, money.rate_units)
+}
