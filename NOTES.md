@@ -5,7 +5,8 @@ SPEC.md is a brief, so these were decided here. Each changes what a bank owes.
 
 1. **What does the carryover limit limit?** Here, what a period may carry *out*: a share of that
    period's own requirement. So an amendment that raises a requirement also raises the limit, and a
-   bank with plenty to spare can then carry more than before.
+   bank with plenty to spare can then carry more than before. One that lowers a requirement lowers
+   the limit, so correcting deposits *down* can put a later period in breach.
 2. **What is carried between periods of different lengths?** Here, money-days: a surplus of 100 held
    for 7 days covers a deficit of 50 for 14 days. Carrying the average would let a short period's
    surplus cover more than was ever held.

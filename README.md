@@ -12,7 +12,8 @@ Build it with `stet release -o out/reserves`. Then:
     out/reserves examples/island.json --json       # also says where each carried surplus came from
 
 It never changes the file. It exits with 1 for a mistake in the case or an unknown amendment, 2 for
-a wrong option or a file that can't be read, and 3 if output was lost.
+a wrong option or a file that can't be read, and 3 if the report couldn't be written. If the reader
+of a pipe goes away, it exits with 141.
 
 A case, such as [examples/island.json](examples/island.json), has a `policy` and `banks`. Amounts
 have up to 2 decimal places. Rates have up to 8, and 0.05 is 5%. The policy is a list of regimes,
@@ -77,22 +78,49 @@ fn main() {
 `penalty_correction()` and `interest_correction()`. `settle` records that the corrections were paid.
 
 ## What's proved
-These hold for every history, given each period's requirement and total holdings:
-- A carried surplus is used once, only after it was earned, and within its allowed periods. A period
-  carries out its surplus, up to its limit.
-- A bank that held enough is never in breach, and nor is one that still has surplus it could use.
-- An offense's number and rate come from the breaches in the same, corrected, history and within the
-  lookback. Penalties and interest are the exact amounts, rounded to the nearest cent.
-- Undoing an amendment restores every figure, and if another was made after it, gives what that one
-  would have given alone. A refused filing, amendment or undo changes nothing.
-- Right after `settle`, every correction is zero.
+These hold for every policy and history, from the values that the library is given to those that it
+returns:
+- **The calendar.** A policy is accepted exactly when each period starts the day after the one
+  before it ends. Each period then has its own regime's terms.
+- **Filings.** A period's requirement is its deposits times their ratios, rounded once to the cent,
+  times its days. What it held is the sum of its daily holdings. Averages are the nearest cent.
+- **Amendments.** An accepted amendment sets its period's requirement from its own deposits, by that
+  period's ratios. It changes no other requirement, no holding and no payment, and no figure at all
+  of an earlier period.
+- **Refusals.** A filing is accepted exactly when it's for the bank's next period (or any in the
+  calendar, at first), with a holding for each day and just the categories that have ratios. An
+  amendment needs a free id, a filed period and those categories. Totals have to fit in 64-bit
+  cents. A refused filing, amendment or undo changes nothing.
+- **Carryover.** A period carries out its surplus, up to its limit. That's used once, only after it
+  was earned, and within its allowed periods. A surplus is drawn on only when none is left that
+  lapses sooner, or is older and lapses with it.
+- **Breaches.** A bank that held enough is never in breach, and nor is one that still has surplus it
+  could use. An offense's number and rate come from the breaches in the same, corrected, history and
+  within the lookback. Penalties and interest are the exact amounts, rounded to the nearest cent.
+- **Undo.** After any number of filings, settlements and other amendments or undos, undoing an
+  amendment gives the findings that they would have given without it. If nothing was settled in
+  between, the payments and corrections are the same too.
+- **Corrections.** Each is exactly what's due less what was paid, and so are the totals, which are
+  refused only if they don't fit in 64-bit cents. Through any calls, a period's first payment, its
+  settled corrections and its open one add up to what's due. Right after `settle`, every correction
+  is zero. An outcome says rightly whether the period was in breach, and whether it is now.
+- **No panics** in making a policy, or in `file`, `amend`, `undo`, `settle`, `reassess` or `totals`.
+  That doesn't cover running out of memory.
+
+The claims are at the top of their functions, and those that span several calls are in
+[proved.stet](src/reserves/proved.stet). The proofs stop at the library: none is about the command.
 
 ## What's only tested
-- Turning deposits and daily holdings into a period's requirement and total, the order in which
-  surpluses are spent, the amounts of the corrections, and that an amendment leaves earlier periods
-  alone. These are compared with a separate, slow model on generated histories.
-- The calendar, the totals, reading a case and printing the reports, by examples.
-- Size: 30 banks with a century of two-week periods take under a second.
+- Reading a case, finding the bank that `--undo` means, the two reports and the exit codes, by
+  examples. That includes turning a surplus's source into the date that the JSON shows.
+- Which reason a refusal gives, and its wording, by examples.
+- A finding's `carried_in()` and `shortfall()`, which the text report uses to show its proved draws
+  and breach. Like the library's other figures, these are compared with a separate, slow model on
+  generated policies and histories.
+- Size: a script checks the answers for 30 banks with a century of two-week periods. That has been
+  measured at under a second, but no test limits the time.
 
-Ranges are checked at run time as figures come in, and a total too large to count in 64-bit cents is
-refused. The absence of panics isn't proved.
+## What's checked at run time
+The ranges of amounts, rates and terms, that a penalty scale has a rate and doesn't fall, and that a
+period doesn't end before it starts. The command refuses a case that breaks one. A program that
+builds such a value itself panics there, before it calls the library.
