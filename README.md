@@ -89,8 +89,8 @@ returns:
   of an earlier period.
 - **Refusals.** A filing is accepted exactly when it's for the bank's next period (or any in the
   calendar, at first), with a holding for each day and just the categories that have ratios. An
-  amendment needs a free id, a filed period and those categories. Totals have to fit in 64-bit
-  cents. A refused filing, amendment or undo changes nothing.
+  amendment needs a free id, a filed period and those categories. The period's requirement and
+  holdings also have to fit in 64-bit cents. A refused filing, amendment or undo changes nothing.
 - **Carryover.** A period carries out its surplus, up to its limit. That's used once, only after it
   was earned, and within its allowed periods. A surplus is drawn on only when none is left that
   lapses sooner, or is older and lapses with it.
