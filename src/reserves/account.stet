@@ -34,6 +34,11 @@ pub type Account { filed: List<Position>, paid: List<Paid>, revisions: List<Revi
   claim every at in 1..@filed.size { @filed[at].period.follows(@filed[at - 1].period) }
   claim is_in_order(@filed)
 
+  // Only an amendment takes an id, and only an undo frees one.
+  claim every method except [amend, undo] {
+    every id: Text { @has_amendment(id) == (old self).has_amendment(id) }
+  }
+
 pub type Refusal =
   | not_in_calendar(Date)
   | out_of_sequence(Date)
@@ -60,7 +65,12 @@ pub Refusal is Shown {
   }
 }
 
-pub fn Account.new() -> Account { Account { filed: [], paid: [], revisions: [] } }
+pub fn Account.new() -> Account {
+  claim result.filed.is_empty()
+  claim every id: Text { not result.has_amendment(id) }
+
+  Account { filed: [], paid: [], revisions: [] }
+}
 
 // Adds the bank's next period. Its first may be any in the calendar.
 pub fn Account.file(edit self, policy: Policy, filing: Filing) fails Refusal {
@@ -126,6 +136,9 @@ pub fn Account.undo(edit self, id: Str) fails Refusal {
   claim succeeds == (old self).has_amendment(id)
   claim @revisions == (old @revisions).filter(revision => revision.id != id)
   claim identical(@filed, old @filed) and @paid == old @paid
+  claim every other: Text {
+    @has_amendment(other) == ((old self).has_amendment(other) and other != id)
+  }
 
   if not @has_amendment(id) { fail :unknown_amendment(id) }
 
