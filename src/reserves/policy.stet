@@ -104,7 +104,12 @@ pub fn Policy.new(regimes: [Regime]) -> Policy fails BrokenCalendar {
   Policy { calendar }
 }
 
-internal fn Policy.period_starting(self, start: Date) -> Scheduled? { @calendar.get(start) }
+internal fn Policy.period_starting(self, start: Date) -> Scheduled? {
+  // No period is made up for a date that the calendar lacks.
+  claim (result is not none) == @calendar.has(start)
+
+  @calendar.get(start)
+}
 
 pub type BadReport = unknown_category(Text) | missing_category(Text) | too_large
 
