@@ -34,7 +34,15 @@ pub type Account { filed: List<Position>, paid: List<Paid>, revisions: List<Revi
   claim every at in 1..@filed.size { @filed[at].period.follows(@filed[at - 1].period) }
   claim is_in_order(@filed)
 
-  // Only an amendment takes an id, and only an undo frees one.
+  // What was filed is never rewritten, and only a settlement changes a payment.
+  claim every method {
+    @filed.size >= (old @filed).size and identical(@filed[..(old @filed).size], (old @filed)[..])
+  }
+
+  claim every method except [settle] { @paid[..(old @paid).size] == old @paid }
+
+  // Only `amend` and `undo` change the amendments, or which ids are in use.
+  claim every method except [amend, undo] { @revisions == old @revisions }
   claim every method except [amend, undo] {
     every id: Text { @has_amendment(id) == (old self).has_amendment(id) }
   }
