@@ -25,6 +25,20 @@ spec fn Call.names(self, id: Str) -> Bool {
   }
 }
 
+// The surplus carried in and the shortfall that a finding gives are those of its draws and its
+// breach, and make up exactly what the bank didn't hold.
+pub fn deficit_is_accounted_for(bank: Account, at: Size, is_revised: Bool) -> Bool {
+  claim result
+
+  periods = bank.reassess()
+  if at >= periods.size { return true }
+
+  finding = if is_revised { periods[at].revised } else { periods[at].original }
+  finding.carried_in().units == finding.draws.sum(draw => draw.amount.units)
+    and (finding.shortfall() > 0) == (finding.breach is not none)
+    and finding.carried_in() + finding.shortfall() == max(finding.required - finding.held, 0)
+}
+
 // An amendment changes no figure of any period before the one that it amends.
 pub fn earlier_periods_are_untouched(before: Account, amendment: Amendment, at: Size) -> Bool {
   claim result
