@@ -59,6 +59,9 @@ pub fn assess(history: [Position]) -> List<Finding> {
     every draw in result[at].draws { may_use(history, at, draw.from) }
   }
 
+  // A period is named as a source only if it gave something.
+  claim every finding in result { finding.draws.all(draw => draw.amount > 0) }
+
   // No period is in breach while any surplus that it could use is left.
   claim every at in 0..result.size { nothing_withheld(history, result, at) }
 

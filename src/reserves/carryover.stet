@@ -58,6 +58,7 @@ pub fn Carryover.draw(edit self, period: Size, deficit: Volume) -> List<Draw> {
   }
 
   claim result.sum(draw => draw.amount.units) <= deficit.units
+  claim every draw in result { draw.amount > 0 }
 
   // Nothing is lost until it lapses, and a deficit is left only if nothing else is.
   claim every from: Int {
