@@ -13,7 +13,7 @@ Build it with `stet release -o out/reserves`. Then:
 
 It never changes the file. It exits with 1 for a mistake in the case or an unknown amendment, 2 for
 a wrong option or a file that can't be read, and 3 if the report couldn't be written. If the reader
-of a pipe goes away, it exits with 141.
+of a pipe goes away, it exits with 141, and if `--help` couldn't be written, with 101.
 
 A case, such as [examples/island.json](examples/island.json), has a `policy` and `banks`. Amounts
 have up to 2 decimal places. Rates have up to 8, and 0.05 is 5%. The policy is a list of regimes,
@@ -31,8 +31,9 @@ each with its consecutive `periods` and their `terms`:
 
 Each bank has a `name` and a filing for each of its periods, in order. A filing has the period's
 first day, the average `deposits` as first reported, the `holdings` for every day, and the interest
-and penalty `paid` so far. Once a correction has been paid, update `paid`. Each of a bank's
-`amendments` replaces one period's whole report, and the last one for a period wins.
+and penalty `paid` so far. A `penalty` that's left out counts as 0. Once a correction has been paid,
+update `paid`. Each of a bank's `amendments` replaces one period's whole report, and the last one
+that's listed for a period wins.
 
 Surpluses and shortfalls are in *money-days*: being 2,000 short on average for 7 days is 14,000.
 [NOTES.md](NOTES.md) has the choices that were made where the brief is silent.
@@ -76,6 +77,7 @@ fn main() {
 
 `reassess` gives each period's `original` and `revised` findings, its `outcome()`, and its
 `penalty_correction()` and `interest_correction()`. `settle` records that the corrections were paid.
+A period keeps the terms that it was filed with, so to correct those, file it in a new Account.
 
 ## What's proved
 These hold for every policy and history, from the values that the library is given to those that it
@@ -89,21 +91,23 @@ returns:
   of an earlier period.
 - **Refusals.** A filing is accepted exactly when it's for the bank's next period (or any in the
   calendar, at first), with a holding for each day and just the categories that have ratios. An
-  amendment needs a free id, a filed period and those categories. The period's requirement and
-  holdings also have to fit in 64-bit cents. A refused filing, amendment or undo changes nothing.
+  amendment needs a filed period, those categories and a free id. An id is in use only from its
+  amendment until its undo. The period's requirement and holdings also have to fit in 64-bit cents.
+  A refused filing, amendment or undo changes nothing.
 - **Carryover.** A period carries out its surplus, up to its limit. That's used once, only after it
   was earned, and within its allowed periods. A surplus is drawn on only when none is left that
   lapses sooner, or is older and lapses with it.
 - **Breaches.** A bank that held enough is never in breach, and nor is one that still has surplus it
-  could use. An offense's number and rate come from the breaches in the same, corrected, history and
-  within the lookback. Penalties and interest are the exact amounts, rounded to the nearest cent.
+  could use. The surplus carried in and the shortfall make up exactly what wasn't held. An offense's
+  number and rate come from the breaches in the same, corrected, history and within the lookback.
+  Penalties and interest are the exact amounts, rounded to the nearest cent.
 - **Undo.** After any number of filings, settlements and other amendments or undos, undoing an
   amendment gives the findings that they would have given without it. If nothing was settled in
   between, the payments and corrections are the same too.
 - **Corrections.** Each is exactly what's due less what was paid, and so are the totals, which are
   refused only if they don't fit in 64-bit cents. Through any calls, a period's first payment, its
   settled corrections and its open one add up to what's due. Right after `settle`, every correction
-  is zero. An outcome says rightly whether the period was in breach, and whether it is now.
+  is zero. An outcome says whether the period was in breach as first filed, and whether it is now.
 - **No panics** in making a policy, or in `file`, `amend`, `undo`, `settle`, `reassess` or `totals`.
   That doesn't cover running out of memory.
 
@@ -111,14 +115,12 @@ The claims are at the top of their functions, and those that span several calls 
 [proved.stet](src/reserves/proved.stet). The proofs stop at the library: none is about the command.
 
 ## What's only tested
-- Reading a case, finding the bank that `--undo` means, the two reports and the exit codes, by
-  examples. That includes turning a surplus's source into the date that the JSON shows.
-- Which reason a refusal gives, and its wording, by examples.
-- A finding's `carried_in()` and `shortfall()`, which the text report uses to show its proved draws
-  and breach. Like the library's other figures, these are compared with a separate, slow model on
-  generated policies and histories.
-- Size: a script checks the answers for 30 banks with a century of two-week periods. That has been
-  measured at under a second, but no test limits the time.
+- Reading a case, finding the bank that `--undo` means, and the two reports. Every figure that they
+  print is compared with a separate model, on generated cases with amounts up to near the limit.
+- The exit codes, and which reason a refusal gives and its wording, by examples.
+- Size: a script checks the answers for 30 banks with a century of two-week periods, and for one
+  with a century of daily periods. Those have been measured at about 1 and 3 seconds, but no test
+  limits the time. At worst, it grows with the square of one bank's periods and amendments.
 
 ## What's checked at run time
 The ranges of amounts, rates and terms, that a penalty scale has a rate and doesn't fall, and that a
