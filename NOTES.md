@@ -1,32 +1,12 @@
 # Notes
 
 ## Open questions
-SPEC.md is a brief, so these were decided here. Each changes a bank's findings or what it owes.
-
-1. **What does the carryover limit limit?** Here, what a period may carry *out*: a share of that
-   period's own requirement, so an amendment moves the limit too. For a bank with plenty to spare,
-   correcting deposits *up* can clear a later breach, and correcting them *down* can cause one.
-2. **What is carried between periods of different lengths?** Here, money-days: a surplus of 100 held
-   for 7 days covers a deficit of 50 for 14 days. Carrying the average would let a short period's
-   surplus cover more than was ever held.
-3. **Does a breach that an amendment reveals count as an offense?** Here it does, as of its own
-   period, just as a cleared one stops counting. It can raise penalties that were already paid.
-4. **Do corrections bear interest, or is there a fine for misreporting?** Here, neither.
-5. **What came before a bank's first period?** Here, no surplus and no breach. Supply the history
-   from far enough back.
-6. **Does an undo take back a payment?** Here it doesn't. If the amendment was settled, the findings
-   are restored, and the opposite correction is due.
-7. **Is a finding compared with the first filing, or with the last settlement?** Here, the first
-   filing. So a breach that an amendment revealed is still "new" once it's paid for. If a second
-   amendment clears it, the penalty is refunded, but the outcome is "compliant" and not "cleared".
-8. **Does a correction cover only what an amendment changed?** Here it covers any difference from
-   what was paid. So a penalty that was waived, or left out of `paid`, is charged again.
-9. **Is there a tolerance?** Here, none: a cent short for a day is a breach. Even if its penalty
-   rounds to nothing, it makes the next one a repeat offense.
-10. **May a bank save its surplus?** Here it's spent automatically, even on a deficit that it can't
-    cover. That can make two offenses where saving it for the next period would have made one.
-11. **Can a balance or a rate be negative?** Here both are refused, so a bank that was overdrawn for
-    a day can't be assessed. That day could count as 0, or be taken off the period's total.
+1. **What if a period is filed after a settlement that it ended before?** A filing has no date, so
+   the period counts from the day after it ends, and that settlement should have paid it. A case
+   file is then refused if the period changes the settlement's amount. The library refuses such a
+   filing, since the settlement's date would no longer have a zero balance, and the history has to
+   be entered again in a new Account. So file every period that has ended before you settle. Should
+   a filing have a `received` date too?
 
 ## Rules that must always hold
 1. A carried surplus is used once: later periods never draw more from a period than it carried out,
@@ -36,19 +16,60 @@ SPEC.md is a brief, so these were decided here. Each changes a bank's findings o
 4. A repeat-offense rate counts only the breaches in the corrected history, so a cleared breach
    stops counting.
 5. Undoing an amendment restores every earlier figure to the cent, apart from payments made since.
+   It never changes what a settlement paid. Everything else is worked out as if that amendment had
+   never been made.
 6. Nothing is paid twice: a correction is exactly what's due less what was already paid.
 7. An amendment changes no period before the one that it amends.
+8. A statement adds up to the cent, across and down. Its penalty and interest balances are exactly
+   the counted periods' open corrections. On a settlement's date, with nothing undone, every balance
+   is zero.
+9. A statement can be reprinted: no amendment, settlement or period that doesn't count on its date
+   changes any figure in it.
 
 ## Other rules
+### Findings
 - A requirement is rounded once, to the cent, as a daily average. Each period's penalty and interest
   are rounded once too. A half goes up. The carryover limit is rounded down.
-- The surplus that lapses soonest is spent first, and then the oldest. A deficit is never carried.
+- The carryover limit is on what a period carries *out*, as a share of its own requirement, so an
+  amendment moves it too. Correcting deposits up can clear a later breach, and down can cause one.
+- A surplus is carried in money-days: 100 held for 7 days covers a deficit of 50 for 14 days.
+- A surplus is spent automatically, even on a deficit that it can't cover. The one that lapses
+  soonest is spent first, and then the oldest. A deficit is never carried.
 - A surplus keeps the limit and lifetime of the period that earned it. A breach is judged by the
   scale and lookback of its own period, and counts breaches from earlier regimes too.
+- Before a bank's first period, there's no surplus and no breach.
+- There's no tolerance. A cent short for a day is a breach, and an offense even if its penalty
+  rounds to nothing.
+- A breach that an amendment reveals is an offense as of its own period, so it can raise penalties
+  that were already paid.
 - Interest is paid on what was really held, even in a breach. A surplus earns none where it's used.
-- A penalty scale that falls, and annual rates above 100% a day, are refused.
-- A report has to list exactly the categories that have ratios, with 0 for an empty one.
-- An amendment changes deposits only. Its id has to be unique in a case file. In the library, an id
-  is free again after an undo.
+- The ordinary report compares a finding with the first filing, and not with the last settlement. So
+  a revealed breach is still "new" once it's paid for, and "compliant" if it's then cleared.
 - The text report has an "as filed" row wherever a finding changed. If only the source of its
   carried surplus did, the two rows look the same, and `--json` shows the difference.
+
+### Corrections, settlements and statements
+- A correction covers any difference from what was paid. So a penalty that was waived, or left out
+  of `paid`, is charged again.
+- Corrections bear late interest, both ways and not compounded. There's no fine for misreporting.
+- On a date, what counts is the filed periods that ended before it, and the amendments and
+  settlements dated on or before it. Within a day, amendments come first, as listed.
+- A settlement pays exactly what's open on its date, with every amendment in place. If one that it
+  paid for is undone, the opposite correction is due.
+- A statement compares an amendment with those before it. In text, each breach has its own word, as
+  in "new 2026-01-19, new 2026-01-26, cleared 2026-01-12".
+
+### What's refused
+- A negative balance or rate. An overdrawn day is entered as 0, since an overdraft is a loan that's
+  charged elsewhere.
+- A penalty scale that falls, and annual rates above 100% a day.
+- A report that doesn't list exactly the categories that have ratios, with 0 for an empty one.
+- An amendment changes deposits only. Its id has to be unique in a case file. In the library, an id
+  is free again after an undo.
+- An amendment received on or before its period's last day, or before any dated one above it. In
+  the library, also one received on or before the date of a settlement that's already recorded.
+- A settlement that isn't dated after the one before it.
+- A statement or a dated settlement for a bank with an undated amendment, even if the statement is
+  for a date before that period, or for one that has been settled with no date. Undoing the undated
+  amendments allows a statement. It doesn't allow a case file's settlements, which are checked first.
+- A statement with a figure that doesn't fit in 64-bit cents, or a settlement that pays one.
