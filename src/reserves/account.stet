@@ -18,14 +18,14 @@ pub data Filing {
 }
 
 // A complete report that replaces a period's earlier ones.
-pub data Amendment { id: Text, period: Date, deposits: Deposits }
+pub data Amendment { id: Text, period: Date, deposits: Deposits, received: Date? = none }
 
 pub Filing is Json
 pub Amendment is Json
 
 // An amendment that has been checked, so that it can't fail when an undo brings it back into
 // effect.
-data Revision { id: Text, at: Size, required: Volume }
+data Revision { id: Text, at: Size, required: Volume, received: Date? }
 
 // `filed` and `paid` have an item for each period.
 pub type Account { filed: List<Position>, paid: List<Paid>, revisions: List<Revision> }
@@ -56,6 +56,8 @@ pub type Refusal =
   | not_filed(Date)
   | duplicate_amendment(Text)
   | unknown_amendment(Text)
+  | received_too_soon(id: Text, period_end: Date)
+  | received_out_of_order(id: Text, previous: Date)
 
 pub Refusal is Shown {
   fn text(self) -> Text {
@@ -69,6 +71,10 @@ pub Refusal is Shown {
       :not_filed(start) => "no report was filed for a period that starts on {start}"
       :duplicate_amendment(id) => "there's already an amendment \"{id}\""
       :unknown_amendment(id) => "there's no amendment \"{id}\""
+      :received_too_soon(id, end) =>
+        "amendment \"{id}\" has to be received after its period's last day, {end}"
+      :received_out_of_order(id, previous) =>
+        "amendment \"{id}\" can't be received before {previous}, the date of an earlier one"
     }
   }
 }
@@ -125,7 +131,20 @@ pub fn Account.amend(edit self, amendment: Amendment) fails Refusal {
 
   if @has_amendment(amendment.id) { fail :duplicate_amendment(amendment.id) }
 
-  @revisions.push(checked(amendment, @filed))
+  revision = checked(amendment, @filed)
+  if revision.received is some(received) { @check_received(revision, received) }
+  @revisions.push(revision)
+}
+
+fn Account.check_received(self, revision: Revision, received: Date) fails Refusal {
+  end = @filed[revision.at].period.end
+  if received <= end { fail :received_too_soon(revision.id, end) }
+
+  for earlier in reverse @revisions {
+    if earlier.received is some(previous) and received < previous {
+      fail :received_out_of_order(revision.id, previous)
+    }
+  }
 }
 
 fn checked(amendment: Amendment, filed: [Position]) -> Revision fails Refusal {
@@ -135,7 +154,7 @@ fn checked(amendment: Amendment, filed: [Position]) -> Revision fails Refusal {
   at = filed.find_where(position => position.period.start == amendment.period)
     else fail :not_filed(amendment.period)
   required = total_required(filed[at].period, filed[at].terms.value, amendment.deposits)
-  Revision { id: amendment.id, at, required }
+  Revision { id: amendment.id, at, required, received: amendment.received }
 }
 
 // Withdraws any amendment, and not only the latest, as if it had never been made.

@@ -27,6 +27,10 @@ fn amendment_of(id: Str, at: Int, demand: Amount) -> Amendment {
   Amendment { id, period: day(10 * at), deposits: deposits_of(demand) }
 }
 
+fn Amendment.on(self, received_day: Int) -> Amendment {
+  Amendment { ..self, received: day(received_day) }
+}
+
 fn Account.penalties(self) -> List<Amount> { @findings().map(finding => finding.penalty()) }
 
 test "only the average matters, and not any one day" {
@@ -57,7 +61,6 @@ test "a cleared breach stops counting" {
   expect account.penalties() == [0, 1, 2]
 }
 
-// See the first open question in NOTES.md.
 test "lower deposits lower the carryover limit, which can make a later breach" {
   var account = account_holding([1_500, 900])
   expect account.findings()[1].breach is none
@@ -123,6 +126,29 @@ test "a bad amendment or undo is refused, and changes nothing" {
 
   expect account.undo("b") fails :unknown_amendment("b")
   expect account.penalties() == [1]
+}
+
+test "an amendment is received after its period's last day" {
+  var account = account_holding([1_000, 1_000])
+  amendment = amendment_of("a", 1, 11_000)
+  expect account.amend(amendment.on(each(0, 10, 19))) fails :received_too_soon("a", _)
+  account.amend(amendment.on(20))
+  expect account.penalties() == [0, 1]
+}
+
+test "received dates never fall, even across an undated amendment, but an undone one is forgotten" {
+  var account = account_holding([1_000])
+  account.amend(amendment_of("a", 0, 11_000).on(30))
+  account.amend(amendment_of("b", 0, 12_000).on(30))
+  account.amend(amendment_of("c", 0, 13_000))
+  early = amendment_of("d", 0, 14_000).on(29)
+  expect account.amend(early) fails :received_out_of_order("d", _)
+  expect account.penalties() == [3]
+
+  account.undo("a")
+  account.undo("b")
+  account.amend(early)
+  expect account.penalties() == [4]
 }
 
 fn Account.totals(self) -> Totals { corrections.totals(@reassess()) }
