@@ -1,6 +1,6 @@
 // One bank's reserve account. What was first filed is never overwritten and no finding is stored,
 // so undoing an amendment only has to forget it.
-part account_rules
+part account_ledger, account_rules
 
 import json { Json }
 import time { Date }
@@ -8,6 +8,7 @@ import ./assessment { Finding, Position }
 import ./corrections { Paid, Reassessed }
 import ./money { Amount, MoneyDays, Volume, is_countable }
 import ./policy { BadReport, Deposits, Period, Policy, Terms }
+import ./statement { Figures, Line, Statement, interest_cents, penalty_cents }
 
 // A period's record from before any amendment.
 pub data Filing {
@@ -28,7 +29,12 @@ pub Amendment is Json
 data Revision { id: Text, at: Size, required: Volume, received: Date? }
 
 // `filed` and `paid` have an item for each period.
-pub type Account { filed: List<Position>, paid: List<Paid>, revisions: List<Revision> }
+pub type Account {
+  filed: List<Position>,
+  paid: List<Paid>,
+  revisions: List<Revision>,
+  has_undated_settlement: Bool,
+}
   claim @paid.size == @filed.size
   claim every revision in @revisions { revision.at < @filed.size }
   claim every at in 1..@filed.size { @filed[at].period.follows(@filed[at - 1].period) }
@@ -58,6 +64,9 @@ pub type Refusal =
   | unknown_amendment(Text)
   | received_too_soon(id: Text, period_end: Date)
   | received_out_of_order(id: Text, previous: Date)
+  | undated_amendments(List<Text>)
+  | undated_settlement
+  | figures_too_large(Date)
 
 pub Refusal is Shown {
   fn text(self) -> Text {
@@ -75,6 +84,12 @@ pub Refusal is Shown {
         "amendment \"{id}\" has to be received after its period's last day, {end}"
       :received_out_of_order(id, previous) =>
         "amendment \"{id}\" can't be received before {previous}, the date of an earlier one"
+      :undated_amendments(ids) => {
+        quoted = ids.map(id => "\"{id}\"").join(", ")
+        "a statement or a dated settlement needs a received date for amendment {quoted}"
+      }
+      :undated_settlement => "a statement or a dated settlement can't follow an undated settlement"
+      :figures_too_large(date) => "the figures on {date} are too large to count in cents"
     }
   }
 }
@@ -83,7 +98,7 @@ pub fn Account.new() -> Account {
   claim result.filed.is_empty()
   claim every id: Text { not result.has_amendment(id) }
 
-  Account { filed: [], paid: [], revisions: [] }
+  Account { filed: [], paid: [], revisions: [], has_undated_settlement: false }
 }
 
 // Adds the bank's next period. Its first may be any in the calendar.
@@ -207,7 +222,8 @@ pub fn Account.reassess(self) -> List<Reassessed> {
   })
 }
 
-// Records that every correction has been paid, so that none is asked for again.
+// Records that every correction has been paid, so that none is asked for again. It has no date, so
+// the account can give no statement afterward.
 pub fn Account.settle(edit self) {
   claim never panics
   claim identical(@filed, old @filed) and @revisions == old @revisions
@@ -217,6 +233,7 @@ pub fn Account.settle(edit self) {
 
   @paid =
     @findings().map(finding => Paid { interest: finding.interest, penalty: finding.penalty() })
+  @has_undated_settlement = true
 }
 
 fn corrected(filed: [Position], revisions: [Revision]) -> List<Position> {

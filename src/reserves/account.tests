@@ -1,11 +1,6 @@
 import ./corrections { Totals }
 import ./money { Money }
-import ./policy { Regime }
-import ./samples { day, deposits_of, sample_terms, span }
-
-fn ten_day_policy() -> Policy {
-  Policy([Regime { terms: sample_terms(), periods: List.filled_by(6, at => span(10 * at, 10)) }])
-}
+import ./samples { day, deposits_of, ten_day_policy }
 
 // These deposits require an average of 1,000.
 fn filing_of(at: Int, daily: Amount) -> Filing {

@@ -1,5 +1,6 @@
 // Reassesses banks' past reserve compliance after they amend their deposit reports. Make a Policy,
-// file each period in a bank's Account, amend or undo, and then call `Account.reassess`.
+// file each period in a bank's Account, amend or undo, and then call `Account.reassess` or
+// `Account.statement`.
 pub module
 
 import ./account
@@ -8,6 +9,7 @@ import ./carryover
 import ./corrections
 import ./money
 import ./policy
+import ./statement
 
 pub type Money = money.Money
 pub type Amount = money.Amount
@@ -41,6 +43,12 @@ pub type Reassessed = corrections.Reassessed
 pub type Outcome = corrections.Outcome
 pub type Totals = corrections.Totals
 pub type TotalTooLarge = corrections.TotalTooLarge
+
+pub type Statement = statement.Statement
+pub type Line = statement.Line
+pub type Entry = statement.Entry
+pub type Effect = statement.Effect
+pub type Figures = statement.Figures
 
 // Adds up a bank's corrections.
 pub fn totals(periods: [Reassessed]) -> Totals fails TotalTooLarge {

@@ -1,7 +1,7 @@
 // Values that several modules' tests start from.
 import time { Date }
 import ./money { Amount }
-import ./policy { Deposits, Period, Terms }
+import ./policy { Deposits, Period, Policy, Regime, Terms }
 
 // Day 0 is 2026-01-01.
 pub fn day(number: Int) -> Date {
@@ -25,6 +25,10 @@ pub fn sample_terms() -> Terms {
     excess_interest: 0.0036,
     days_in_year: 360,
   }
+}
+
+pub fn ten_day_policy() -> Policy {
+  Policy([Regime { terms: sample_terms(), periods: List.filled_by(6, at => span(10 * at, 10)) }])
 }
 
 pub fn deposits_of(demand: Amount, term: Amount = 0) -> Deposits {

@@ -1,0 +1,94 @@
+import ./account { Account, Amendment, Filing }
+import ./corrections { Paid }
+import ./money { Amount }
+import ./samples { day, deposits_of, ten_day_policy }
+
+// These deposits require an average of 1,000, and the bank has had the interest on that much.
+fn filing_of(at: Int, daily: Amount) -> Filing {
+  Filing {
+    period: day(10 * at),
+    deposits: deposits_of(10_000),
+    holdings: List.filled(10, daily),
+    paid: Paid { interest: 1 },
+  }
+}
+
+fn account_holding(averages: [Amount]) -> Account {
+  var opened = Account()
+  for at, average in averages { opened.file(ten_day_policy(), filing_of(at, average)) }
+  opened
+}
+
+fn amendment_of(id: Str, at: Int, demand: Amount, received_day: Int) -> Amendment {
+  Amendment { id, period: day(10 * at), deposits: deposits_of(demand), received: day(received_day) }
+}
+
+fn figures_of(penalty: Money, interest: Money, late_interest: Money = 0) -> Figures {
+  Figures { penalty, interest, late_interest, net_to_bank: penalty + interest + late_interest }
+}
+
+fn effect_of(id: Str, revealed: [Int], cleared: [Int]) -> Entry {
+  :amendment(Effect {
+    id,
+    new_breaches: revealed.map(at => day(10 * at)),
+    cleared_breaches: cleared.map(at => day(10 * at)),
+  })
+}
+
+test "a period counts from the day after it ends, and no amendment is blamed for its filing" {
+  bank = account_holding([900])
+  expect bank.statement(day(each(-5, 9))).balance == figures_of(0, 0)
+
+  printed = bank.statement(day(10))
+  expect printed.lines[0] == Line { date: none, entry: :as_filed, figures: figures_of(-1, -0.1) }
+  expect printed.balance == figures_of(-1, -0.1)
+}
+
+test "each amendment shows what it changes given those before it, even if that's nothing" {
+  var bank = account_holding([1_000, 1_000])
+  bank.amend(amendment_of("a", 1, 11_000, 20))
+  bank.amend(amendment_of("b", 0, 11_000, 20))
+  bank.amend(amendment_of("c", 0, 11_000, 25))
+  bank.amend(amendment_of("d", 0, 9_000, 26))
+  expect bank.statement(day(26)).lines[1..5] == [
+    Line { date: day(20), entry: effect_of("a", [1], []), figures: figures_of(-1, 0) },
+    Line { date: day(20), entry: effect_of("b", [0], []), figures: figures_of(-2, 0) },
+    Line { date: day(25), entry: effect_of("c", [], []), figures: figures_of(0, 0) },
+    Line { date: day(26), entry: effect_of("d", [], [0]), figures: figures_of(2.9, -0.09) },
+  ]
+  expect bank.statement(day(25)).balance == figures_of(-3, 0)
+}
+
+test "an amendment's line covers the periods that have ended by the statement's date" {
+  var bank = account_holding([1_100, 900])
+  bank.amend(amendment_of("a", 0, 11_000, 10))
+  expect bank.statement(day(19)).lines[1].entry == effect_of("a", [], [])
+  expect bank.statement(day(20)).lines[1].entry == effect_of("a", [1], [])
+}
+
+test "a statement is refused while any amendment has no date, or after an undated settlement" {
+  var bank = account_holding([1_000])
+  for id in ["a", "b"] {
+    bank.amend(Amendment { ..amendment_of(id, 0, 1, 10), received: none })
+  }
+
+  expect bank.statement(day(0)) fails :undated_amendments(["a", "b"])
+
+  bank.undo("a")
+  bank.undo("b")
+  expect bank.statement(day(10)).balance == figures_of(0, 0)
+
+  bank.settle()
+  expect bank.statement(day(10)) fails :undated_settlement
+}
+
+test "a statement is refused only once a figure that counts on its date is too large" {
+  var bank = Account()
+  most = Money.units(Int.max_value())
+  for at in 0..2 {
+    bank.file(ten_day_policy(), Filing { ..filing_of(at, 1_000), paid: Paid { interest: most } })
+  }
+
+  expect bank.statement(day(19)).balance == figures_of(0, 1 - most)
+  expect bank.statement(day(20)) fails :figures_too_large(_)
+}
