@@ -6,6 +6,7 @@ import json { Json }
 import time { Date }
 import ./assessment { Finding, Position }
 import ./corrections { Paid, Reassessed }
+import ./late_interest { late_cents }
 import ./money { Amount, MoneyDays, Volume, is_countable }
 import ./policy { BadReport, Deposits, Period, Policy, Terms }
 import ./statement { Figures, Line, Statement, interest_cents, penalty_cents }

@@ -45,6 +45,8 @@ fn Ledger.statement(self) -> Statement? {
     findings = amended
   }
 
+  accrued = try Figures.of_cents(penalty: 0, interest: 0, late_interest: @late_to_bank(findings))
+  lines.push(Line { date: @date, entry: :late_interest, figures: accrued })
   Statement { date: @date, lines, balance: try @balance(findings) }
 }
 
@@ -53,7 +55,7 @@ fn Ledger.balance(self, findings: [Finding]) -> Figures? {
   Figures.of_cents(
     penalty: @penalty_to_bank(findings),
     interest: @interest_to_bank(findings),
-    late_interest: 0,
+    late_interest: @late_to_bank(findings),
   )
 }
 
@@ -64,4 +66,20 @@ fn Ledger.penalty_to_bank(self, findings: [Finding]) -> i128 {
 
 fn Ledger.interest_to_bank(self, findings: [Finding]) -> i128 {
   interest_cents(findings) - @first_paid.sum(paid => i128(paid.interest.units))
+}
+
+// All the late interest up to the ledger's date, in cents. Each period's is rounded once.
+fn Ledger.late_to_bank(self, findings: [Finding]) -> i128 {
+  var total: i128 = 0
+  for at, position in @filed {
+    days = time.days_between(position.period.end, @date)
+    total += late_cents(net_cents(findings[at], @first_paid[at]) * days, position.terms.value)
+  }
+
+  total
+}
+
+// One period's net correction to the bank.
+fn net_cents(finding: Finding, paid: Paid) -> i128 {
+  i128((finding.interest - paid.interest).units) - (finding.penalty() - paid.penalty).units
 }

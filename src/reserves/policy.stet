@@ -22,6 +22,7 @@ pub data Terms {
   required_interest: AnnualRate,  // Paid on holdings up to the requirement.
   excess_interest: AnnualRate,  // Paid on holdings above it.
   days_in_year: DaysInYear,
+  late_interest: AnnualRate = 0,  // Runs on a period's open correction, from its last day.
 }
 
 // The days from start to end, including both.

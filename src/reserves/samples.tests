@@ -1,6 +1,6 @@
 // Values that several modules' tests start from.
 import time { Date }
-import ./money { Amount }
+import ./money { Amount, AnnualRate }
 import ./policy { Deposits, Period, Policy, Regime, Terms }
 
 // Day 0 is 2026-01-01.
@@ -27,8 +27,9 @@ pub fn sample_terms() -> Terms {
   }
 }
 
-pub fn ten_day_policy() -> Policy {
-  Policy([Regime { terms: sample_terms(), periods: List.filled_by(6, at => span(10 * at, 10)) }])
+pub fn ten_day_policy(late_interest: AnnualRate = 0) -> Policy {
+  terms = Terms { ..sample_terms(), late_interest }
+  Policy([Regime { terms, periods: List.filled_by(6, at => span(10 * at, 10)) }])
 }
 
 pub fn deposits_of(demand: Amount, term: Amount = 0) -> Deposits {

@@ -8,7 +8,7 @@ pub data Statement { date: Date, lines: List<Line>, balance: Figures }
 // Only the "as filed" line has no date.
 pub data Line { date: Date?, entry: Entry, figures: Figures }
 
-pub type Entry = as_filed | amendment(Effect)
+pub type Entry = as_filed | amendment(Effect) | late_interest
 
 // The breaches that an amendment revealed and cleared, by their periods' first days, oldest first.
 pub data Effect { id: Text, new_breaches: List<Date>, cleared_breaches: List<Date> }

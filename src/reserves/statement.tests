@@ -1,7 +1,8 @@
 import ./account { Account, Amendment, Filing }
 import ./corrections { Paid }
-import ./money { Amount }
-import ./samples { day, deposits_of, ten_day_policy }
+import ./money { Amount, AnnualRate }
+import ./policy { Period, Policy, Regime, Terms }
+import ./samples { day, deposits_of, sample_terms, ten_day_policy }
 
 // These deposits require an average of 1,000, and the bank has had the interest on that much.
 fn filing_of(at: Int, daily: Amount) -> Filing {
@@ -13,9 +14,12 @@ fn filing_of(at: Int, daily: Amount) -> Filing {
   }
 }
 
-fn account_holding(averages: [Amount]) -> Account {
+fn account_holding(averages: [Amount], late_interest: AnnualRate = 0) -> Account {
   var opened = Account()
-  for at, average in averages { opened.file(ten_day_policy(), filing_of(at, average)) }
+  for at, average in averages {
+    opened.file(ten_day_policy(late_interest), filing_of(at, average))
+  }
+
   opened
 }
 
@@ -91,4 +95,46 @@ test "a statement is refused only once a figure that counts on its date is too l
 
   expect bank.statement(day(19)).balance == figures_of(0, 1 - most)
   expect bank.statement(day(20)) fails :figures_too_large(_)
+}
+
+// Late interest of 1% a day.
+const daily_percent: AnnualRate = 3.6
+
+test "late interest runs both ways from a period's last day, and isn't compounded" {
+  var bank = account_holding([900], daily_percent)
+  expect bank.statement(day(1_009)).lines[1]
+    == Line { date: day(1_009), entry: :late_interest, figures: figures_of(0, 0, -11) }
+
+  bank.file(ten_day_policy(daily_percent), filing_of(1, 2_000))
+  bank.amend(amendment_of("a", 0, 9_000, 500))
+
+  // The bank owes 0.10 for 1,000 days, and is owed 0.10 for 990.
+  expect bank.statement(day(1_009)).balance == figures_of(0, 0, -0.01)
+}
+
+test "each period's late interest is rounded by itself, at its own rate" {
+  var bank = Account()
+  overpaid = Paid { interest: 1.1 }
+  for at, rate in [daily_percent, daily_percent, 0] {
+    bank.file(ten_day_policy(rate), Filing { ..filing_of(at, 1_000), paid: overpaid })
+  }
+
+  // These are 2.5 cents, 1.5 and none.
+  expect bank.statement(day(34)).balance == figures_of(0, -0.3, -0.05)
+}
+
+test "the largest correction at the highest rate, for the longest time, is refused" {
+  most = Money.units(Int.max_value())
+  first = Date { year: 0, month: 1, day: 1 }
+  terms = Terms { ..sample_terms(), late_interest: 360 }
+  policy = Policy([Regime { terms, periods: [Period { start: first, end: first }] }])
+  var bank = Account()
+  bank.file(policy, Filing {
+    period: first,
+    deposits: deposits_of(0),
+    holdings: [0],
+    paid: Paid { interest: most },
+  })
+
+  expect bank.statement(Date { year: 9999, month: 12, day: 31 }) fails :figures_too_large(_)
 }

@@ -1,0 +1,14 @@
+// Simple interest on a period's correction, for as long as it's open. It runs both ways.
+import ./money { rate_units }
+import ./policy { Terms }
+
+// Takes the cents that were owed to the bank times the days that they were owed, and returns cents.
+// A half goes away from zero, so a debt earns the same whichever side owes it. The result may not
+// fit in Money, and still be offset by another period's.
+internal fn late_cents(cent_days: i128, terms: Terms) -> i128 {
+  // A net correction is below 2^64, the days below 2^23 and a rate below 2^36, so this fits.
+  product = cent_days.abs() * terms.late_interest.units
+  year = rate_units * terms.days_in_year
+  cents = (2 * product + year) / (2 * year)
+  if cent_days < 0 { -cents } else { cents }
+}
