@@ -1,9 +1,15 @@
 // Reads a policy and its banks' records from JSON, and opens an account for each bank.
 import json { Json }
-import ./reserves/reserves { Account, Amendment, Filing, Policy, Refusal, Regime }
+import ./reserves/reserves { Account, Amendment, Filing, Policy, Refusal, Regime, Settlement }
 
 data CaseFile is Json { policy: List<Regime>, banks: List<BankRecord> }
-data BankRecord { name: Text, filings: List<Filing>, amendments: List<Amendment> = [] }
+
+data BankRecord {
+  name: Text,
+  filings: List<Filing>,
+  amendments: List<Amendment> = [],
+  settlements: List<Settlement> = [],
+}
 
 pub data Case { accounts: Map<Text, Account> }
 
@@ -41,6 +47,7 @@ fn BankRecord.open(self, policy: Policy) -> Account {
   var opened = Account()
   for filing in @filings { opened.file(policy, filing) }
   for amendment in @amendments { opened.amend(amendment) }
+  for settlement in @settlements { opened.settle_on(settlement) }
   opened
 }
 

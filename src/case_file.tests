@@ -14,6 +14,20 @@ test "each bank's amendments are applied, and can be undone by id" {
   expect case.undo("R-1") fails :unknown_amendment("R-1")
 }
 
+test "a bank's settlements are paid before any undo" {
+  var case = Case.read(
+    island
+      .replace(`"id": "R-1"`, `"id": "R-1", "received": "2026-03-01"`)
+      .replace(
+        `"Reef Savings",`,
+        `"Reef Savings", "settlements": [{"date": "2026-03-01", "net_to_bank": 4.20}],`,
+      )
+  )
+  expect case.nets() == ["Harbour Bank -2.80", "Reef Savings 0.00"]
+  case.undo("R-1")
+  expect case.nets() == ["Harbour Bank -2.80", "Reef Savings -4.20"]
+}
+
 test "banks and amendments have their own names" {
   expect Case.read(island.replace("Reef Savings", "Harbour Bank")) fails :duplicate_bank(_)
   expect Case.read(island.replace("R-1", "H-1")) fails :shared_amendment_id("H-1")

@@ -7,7 +7,7 @@ import time { Date }
 import ./assessment { Finding, Position }
 import ./corrections { Paid, Reassessed }
 import ./late_interest { late_cents }
-import ./money { Amount, MoneyDays, Volume, is_countable }
+import ./money { Amount, Money, MoneyDays, Volume, is_countable }
 import ./policy { BadReport, Deposits, Period, Policy, Terms }
 import ./statement { Figures, Line, Statement, interest_cents, penalty_cents }
 
@@ -22,18 +22,24 @@ pub data Filing {
 // A complete report that replaces a period's earlier ones.
 pub data Amendment { id: Text, period: Date, deposits: Deposits, received: Date? = none }
 
+// A payment of all that's open on its date. The amount is negative if the bank paid.
+pub data Settlement { date: Date, net_to_bank: Money }
+
 pub Filing is Json
 pub Amendment is Json
+pub Settlement is Json
 
 // An amendment that has been checked, so that it can't fail when an undo brings it back into
 // effect.
 data Revision { id: Text, at: Size, required: Volume, received: Date? }
 
-// `filed` and `paid` have an item for each period.
+// `filed`, `first_paid` and `paid` have an item for each period.
 pub type Account {
   filed: List<Position>,
-  paid: List<Paid>,
+  first_paid: List<Paid>,  // As each filing gave it.
+  paid: List<Paid>,        // With every settlement added.
   revisions: List<Revision>,
+  settlements: List<Settled>,
   has_undated_settlement: Bool,
 }
   claim @paid.size == @filed.size
@@ -65,6 +71,10 @@ pub type Refusal =
   | unknown_amendment(Text)
   | received_too_soon(id: Text, period_end: Date)
   | received_out_of_order(id: Text, previous: Date)
+  | filed_after_settlement(start: Date, settled: Date)
+  | amended_after_settlement(id: Text, settled: Date)
+  | settlement_out_of_order(date: Date, previous: Date)
+  | wrong_settlement(date: Date, open: Money)
   | undated_amendments(List<Text>)
   | undated_settlement
   | figures_too_large(Date)
@@ -85,6 +95,13 @@ pub Refusal is Shown {
         "amendment \"{id}\" has to be received after its period's last day, {end}"
       :received_out_of_order(id, previous) =>
         "amendment \"{id}\" can't be received before {previous}, the date of an earlier one"
+      :filed_after_settlement(start, settled) =>
+        "period {start} had to be filed before the settlement on {settled}"
+      :amended_after_settlement(id, settled) =>
+        "amendment \"{id}\" had to be made before the settlement on {settled}"
+      :settlement_out_of_order(date, previous) =>
+        "the settlement on {date} has to be later than the one before it, on {previous}"
+      :wrong_settlement(date, open) => "the settlement on {date} needs a net_to_bank of {open}"
       :undated_amendments(ids) => {
         quoted = ids.map(id => "\"{id}\"").join(", ")
         "a statement or a dated settlement needs a received date for amendment {quoted}"
@@ -99,7 +116,14 @@ pub fn Account.new() -> Account {
   claim result.filed.is_empty()
   claim every id: Text { not result.has_amendment(id) }
 
-  Account { filed: [], paid: [], revisions: [], has_undated_settlement: false }
+  Account {
+    filed: [],
+    first_paid: [],
+    paid: [],
+    revisions: [],
+    settlements: [],
+    has_undated_settlement: false,
+  }
 }
 
 // Adds the bank's next period. Its first may be any in the calendar.
@@ -121,11 +145,17 @@ pub fn Account.file(edit self, policy: Policy, filing: Filing) fails Refusal {
     fail :out_of_sequence(period.start)
   }
 
+  // That settlement was to pay everything open on its date, which would now include this period.
+  if @settlements.last() is some(settled) and period.end < settled.date {
+    fail :filed_after_settlement(period.start, settled.date)
+  }
+
   if filing.holdings.size != period.days() { fail :wrong_day_count(period, filing.holdings.size) }
 
   held = total_held(filing.holdings) else fail :holdings_too_large(period.start)
   required = total_required(period, scheduled.terms.value, filing.deposits)
   @filed.push(Position { period, terms: scheduled.terms, required, held })
+  @first_paid.push(filing.paid)
   @paid.push(filing.paid)
 }
 
@@ -160,6 +190,11 @@ fn Account.check_received(self, revision: Revision, received: Date) fails Refusa
     if earlier.received is some(previous) and received < previous {
       fail :received_out_of_order(revision.id, previous)
     }
+  }
+
+  // It would count on that settlement's date, without having been paid for.
+  if @settlements.last() is some(settled) and received <= settled.date {
+    fail :amended_after_settlement(revision.id, settled.date)
   }
 }
 

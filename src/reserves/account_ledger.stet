@@ -1,13 +1,50 @@
 // An account as it stood on a date.
 part of account
 
+// What a dated settlement paid to the bank. It's kept, and not worked out again, so that an undo
+// can't change it.
+data Settled { date: Date, paid: Figures, payments: List<Payment> }
+
+// The net correction that a settlement paid for one period. Most have none, and aren't listed.
+data Payment { at: Size, cents: i128 }
+
 // All that counts on a date. A statement is made from this alone, so nothing later can change it.
-data Ledger { date: Date, filed: List<Position>, first_paid: List<Paid>, revisions: List<Revision> }
+data Ledger {
+  date: Date,
+  filed: List<Position>,
+  first_paid: List<Paid>,
+  revisions: List<Revision>,
+  settlements: List<Settled>,
+}
 
 // Says what each amendment up to this date cost, and what was then owed.
 pub fn Account.statement(self, date: Date) -> Statement fails Refusal {
   @check_dated()
   @ledger_on(date).statement() else fail :figures_too_large(date)
+}
+
+// Records a payment of the whole balance on its date. Make the filings and amendments that count on
+// that date first, since they're refused afterward.
+pub fn Account.settle_on(edit self, settlement: Settlement) fails Refusal {
+  date = settlement.date
+  @check_dated()
+  if @settlements.last() is some(previous) and date <= previous.date {
+    fail :settlement_out_of_order(date, previous.date)
+  }
+
+  ledger = @ledger_on(date)
+  findings = assessment.assess(corrected(ledger.filed, ledger.revisions))
+  open = ledger.balance(findings) else fail :figures_too_large(date)
+  if settlement.net_to_bank != open.net_to_bank { fail :wrong_settlement(date, open.net_to_bank) }
+
+  var payments = List<Payment>()
+  for at, finding in findings {
+    cents = net_cents(finding, @paid[at])
+    if cents != 0 { payments.push(Payment { at, cents }) }
+    @paid[at] = Paid { interest: finding.interest, penalty: finding.penalty() }
+  }
+
+  @settlements.push(Settled { date, paid: open, payments })
 }
 
 fn Account.check_dated(self) fails Refusal {
@@ -24,8 +61,9 @@ fn Account.ledger_on(self, date: Date) -> Ledger {
   Ledger {
     date,
     filed: copy @filed[..ended],
-    first_paid: copy @paid[..ended],
+    first_paid: copy @first_paid[..ended],
     revisions: @revisions.filter(revision => revision.received is some(day) and day <= date),
+    settlements: @settlements.filter(settled => settled.date <= date),
   }
 }
 
@@ -45,6 +83,13 @@ fn Ledger.statement(self) -> Statement? {
     findings = amended
   }
 
+  // The sort is stable, so a day's amendments stay as listed, and before its settlement.
+  for settled in @settlements {
+    lines.push(try Line.of_settlement(settled.date, settled.paid))
+  }
+
+  lines[1..].sort_by(line => line.date else panic("only the first line has no date"))
+
   accrued = try Figures.of_cents(penalty: 0, interest: 0, late_interest: @late_to_bank(findings))
   lines.push(Line { date: @date, entry: :late_interest, figures: accrued })
   Statement { date: @date, lines, balance: try @balance(findings) }
@@ -53,9 +98,12 @@ fn Ledger.statement(self) -> Statement? {
 // What's open, if these are the findings.
 fn Ledger.balance(self, findings: [Finding]) -> Figures? {
   Figures.of_cents(
-    penalty: @penalty_to_bank(findings),
-    interest: @interest_to_bank(findings),
-    late_interest: @late_to_bank(findings),
+    penalty: @penalty_to_bank(findings)
+      - @settlements.sum(settled => i128(settled.paid.penalty.units)),
+    interest: @interest_to_bank(findings)
+      - @settlements.sum(settled => i128(settled.paid.interest.units)),
+    late_interest: @late_to_bank(findings)
+      - @settlements.sum(settled => i128(settled.paid.late_interest.units)),
   )
 }
 
@@ -68,14 +116,20 @@ fn Ledger.interest_to_bank(self, findings: [Finding]) -> i128 {
   interest_cents(findings) - @first_paid.sum(paid => i128(paid.interest.units))
 }
 
-// All the late interest up to the ledger's date, in cents. Each period's is rounded once.
+// All the late interest up to the ledger's date, settled or not, in cents. Each period's is rounded
+// once.
 fn Ledger.late_to_bank(self, findings: [Finding]) -> i128 {
-  var total: i128 = 0
-  for at, position in @filed {
-    days = time.days_between(position.period.end, @date)
-    total += late_cents(net_cents(findings[at], @first_paid[at]) * days, position.terms.value)
+  var cent_days = List.filled_by(@filed.size, at => {
+    net_cents(findings[at], @first_paid[at]) * time.days_between(@filed[at].period.end, @date)
+  })
+
+  for settled in @settlements {
+    days = time.days_between(settled.date, @date)
+    for payment in settled.payments { cent_days[payment.at] -= payment.cents * days }
   }
 
+  var total: i128 = 0
+  for at, position in @filed { total += late_cents(cent_days[at], position.terms.value) }
   total
 }
 

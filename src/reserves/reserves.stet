@@ -32,6 +32,7 @@ pub type BadReport = policy.BadReport
 pub type Account = account.Account
 pub type Filing = account.Filing
 pub type Amendment = account.Amendment
+pub type Settlement = account.Settlement
 pub type Refusal = account.Refusal
 
 pub type Finding = assessment.Finding

@@ -8,7 +8,7 @@ pub data Statement { date: Date, lines: List<Line>, balance: Figures }
 // Only the "as filed" line has no date.
 pub data Line { date: Date?, entry: Entry, figures: Figures }
 
-pub type Entry = as_filed | amendment(Effect) | late_interest
+pub type Entry = as_filed | amendment(Effect) | settlement | late_interest
 
 // The breaches that an amendment revealed and cleared, by their periods' first days, oldest first.
 pub data Effect { id: Text, new_breaches: List<Date>, cleared_breaches: List<Date> }
@@ -23,6 +23,16 @@ internal fn Figures.of_cents(penalty: i128, interest: i128, late_interest: i128)
     late_interest: Money.units(try Int.of(late_interest)),
     net_to_bank: Money.units(try Int.of(penalty + interest + late_interest)),
   }
+}
+
+// A settlement takes what it paid off the balance. Returns none if a figure is too large.
+internal fn Line.of_settlement(date: Date, paid: Figures) -> Line? {
+  figures = try Figures.of_cents(
+    penalty: -i128(paid.penalty.units),
+    interest: -i128(paid.interest.units),
+    late_interest: -i128(paid.late_interest.units),
+  )
+  Line { date, entry: :settlement, figures }
 }
 
 // Compares the same periods before and after an amendment. Returns none if a figure is too large.

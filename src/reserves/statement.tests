@@ -1,4 +1,4 @@
-import ./account { Account, Amendment, Filing }
+import ./account { Account, Amendment, Filing, Settlement }
 import ./corrections { Paid }
 import ./money { Amount, AnnualRate }
 import ./policy { Period, Policy, Regime, Terms }
@@ -137,4 +137,83 @@ test "the largest correction at the highest rate, for the longest time, is refus
   })
 
   expect bank.statement(Date { year: 9999, month: 12, day: 31 }) fails :figures_too_large(_)
+}
+
+fn settlement_of(on_day: Int, net_to_bank: Money) -> Settlement {
+  Settlement { date: day(on_day), net_to_bank }
+}
+
+// A penalty of 1.00 is revealed on day 19, and paid that day with 10 days' late interest.
+fn settled_account() -> Account {
+  var bank = account_holding([1_000], daily_percent)
+  bank.amend(amendment_of("a", 0, 11_000, 19))
+  bank.settle_on(settlement_of(19, -1.1))
+  bank
+}
+
+test "a settlement follows its day's amendments, clears the balance and stops late interest" {
+  var bank = settled_account()
+  bank.amend(amendment_of("b", 0, 11_000, 20))
+  printed = bank.statement(day(99))
+  expect printed.lines[1..] == [
+    Line { date: day(19), entry: effect_of("a", [0], []), figures: figures_of(-1, 0) },
+    Line { date: day(19), entry: :settlement, figures: figures_of(1, 0, 0.1) },
+    Line { date: day(20), entry: effect_of("b", [], []), figures: figures_of(0, 0) },
+    Line { date: day(99), entry: :late_interest, figures: figures_of(0, 0, -0.1) },
+  ]
+  expect printed.balance == figures_of(0, 0)
+  expect bank.reassess()[0].paid == Paid { interest: 1, penalty: 1 }
+}
+
+test "a settlement pays for no amendment or period that doesn't count on its date" {
+  var bank = account_holding([1_000, 900])
+  bank.amend(amendment_of("a", 0, 11_000, 19))
+  bank.amend(amendment_of("b", 0, 12_000, 20))
+  bank.settle_on(settlement_of(19, -1))
+  expect bank.reassess().map(period => period.penalty_correction()) == [1, 2]
+  expect bank.statement(day(20)).balance == figures_of(-3, -0.1)
+}
+
+test "an undo leaves what a settlement paid, which then earns late interest itself" {
+  var bank = settled_account()
+  bank.undo("a")
+  printed = bank.statement(day(49))
+  expect printed.lines[1..] == [
+    Line { date: day(19), entry: :settlement, figures: figures_of(1, 0, 0.1) },
+    Line { date: day(49), entry: :late_interest, figures: figures_of(0, 0, 0.3) },
+  ]
+
+  bank.settle_on(settlement_of(49, 1.4))
+  expect bank.statement(day(99)).balance == figures_of(0, 0)
+  expect bank.reassess()[0].paid == Paid { interest: 1 }
+}
+
+test "a settlement that's a cent out, or no later than the last, is refused and changes nothing" {
+  var bank = settled_account()
+  bank.amend(amendment_of("b", 0, 12_000, 29))
+  before = (bank.statement(day(99)), bank.reassess())
+  expect bank.settle_on(settlement_of(29, each(-1.19, -1.21, 1.2))) fails :wrong_settlement(_, -1.2)
+  expect bank.settle_on(settlement_of(each(18, 19), 0)) fails :settlement_out_of_order(_, _)
+  expect (bank.statement(day(99)), bank.reassess()) == before
+}
+
+test "nothing can be added that a recorded settlement should have paid for" {
+  var bank = settled_account()
+  expect bank.amend(amendment_of("b", 0, 12_000, 19)) fails :amended_after_settlement("b", _)
+
+  bank.file(ten_day_policy(), filing_of(1, 1_000))
+  bank.settle_on(settlement_of(30, 0))
+  expect bank.file(ten_day_policy(), filing_of(2, 900)) fails :filed_after_settlement(_, _)
+}
+
+test "undated calls still work after a dated settlement, but there can't be another" {
+  var bank = settled_account()
+  bank.amend(Amendment { ..amendment_of("b", 0, 12_000, 0), received: none })
+  expect bank.reassess()[0].penalty_correction() == 1
+  expect bank.settle_on(settlement_of(99, 0)) fails :undated_amendments(["b"])
+
+  bank.settle()
+  bank.undo("b")
+  expect bank.reassess()[0].penalty_correction() == -1
+  expect bank.settle_on(settlement_of(99, 0)) fails :undated_settlement
 }
