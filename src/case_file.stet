@@ -1,6 +1,9 @@
 // Reads a policy and its banks' records from JSON, and opens an account for each bank.
 import json { Json }
-import ./reserves/reserves { Account, Amendment, Filing, Policy, Refusal, Regime, Settlement }
+import time { Date }
+import ./reserves/reserves {
+  Account, Amendment, Filing, Policy, Refusal, Regime, Settlement, Statement,
+}
 
 data CaseFile is Json { policy: List<Regime>, banks: List<BankRecord> }
 
@@ -57,4 +60,14 @@ pub fn Case.undo(edit self, id: Str) {
   }
 
   fail Refusal.unknown_amendment(id)
+}
+
+// Each bank's statement, by its name.
+pub fn Case.statements(self, date: Date) -> Map<Text, Statement> {
+  var statements = Map<Text, Statement>()
+  for name, bank in @accounts {
+    statements[name] = bank.statement(date) catch reason { fail BadCase.refused(name, reason) }
+  }
+
+  statements
 }

@@ -2,23 +2,30 @@
 import cli
 import io
 import system
+import time { Date }
 import ./case_file { Case }
 import ./json_report
 import ./text_report
+import ./text_statement
 
 // Reassesses banks' reserve compliance after their amendments. With no FILE, it reads standard
 // input.
 data Options {
   file: cli.File?,
   undo: List<Text>,  // leave out this amendment
+  statement: Date?,  // print each bank's statement on this date, in place of the report
   json: Bool,        // print JSON, which also says where each carried surplus came from
 }
 
-Options is cli.Cli { file as "FILE", undo as "--undo ID" }
+Options is cli.Cli {
+  file as "FILE", undo as "--undo ID", statement as "--statement DATE"
+}
 
 fn report_on(source: [u8], options: Options) -> Text {
   var case = Case.read(source)
   for id in options.undo { case.undo(id) }
+  if options.statement is some(date) { return text_statement.render(case.statements(date)) }
+
   if options.json { json_report.render(case) } else { text_report.render(case) }
 }
 

@@ -156,3 +156,202 @@ test "a reader that goes away ends the tool with 141" with scenarios {
     expect process.wait_for_exit(1m) == 141
   })
 }
+
+const settled: Str = embed "../examples/settled.json"
+const settled_statement: Str = embed "../examples/settled.txt"
+
+// The example's policy and filings, with these amendments and settlements in place of its own.
+fn harbour(amendments: [Text], settlements: [Text] = []) -> Text {
+  (filings, _) = settled.cut_text(`"amendments"`)
+  lists = `"amendments":[` + amendments.join(",") + `],"settlements":[` + settlements.join(",")
+  filings + lists + `]}]}`
+}
+
+// Amends the first period.
+fn amendment(id: Str, received: Str, demand: Int) -> Text {
+  fields = "\"id\":\"{id}\",\"period\":\"2026-01-05\",\"received\":\"{received}\""
+  "\{{fields},\"deposits\":\{\"demand\":{demand}}}"
+}
+
+fn settlement(date: Str, net: Str) -> Text { "\{\"date\":\"{date}\",\"net_to_bank\":{net}}" }
+
+fn expect_output(arguments: Str, case: Str, stdout: Str) {
+  expect run_command(arguments, input: case) == CommandResult { stdout }
+}
+
+test "a statement shows what an amendment cost, and late interest" with scenarios {
+  case = harbour([amendment("H-1", "2026-02-09", 1_030_000_000)])
+  expected = """
+    Harbour Bank, statement on 2026-03-03
+
+    Date        Entry            Penalty  Interest  Late interest        Net  Breaches
+                as filed            0.00      0.00           0.00       0.00
+    2026-02-09  amendment H-1  -4,900.00  2,100.00           0.00  -2,800.00  new 2026-01-19
+    2026-03-03  late interest       0.00      0.00          -4.97      -4.97
+    2026-03-03  balance        -4,900.00  2,100.00          -4.97  -2,804.97
+
+    The bank owes 2,804.97.
+
+    """
+  with_tool(() => expect_output("--statement 2026-03-03", case, expected))
+}
+
+test "the settled example gives its statement" with scenarios {
+  with_tool(() => expect_output("--statement 2026-04-12", settled, settled_statement))
+}
+
+test "an undone amendment loses its line, and its settlement stays" with scenarios {
+  case =
+    harbour([amendment("H-1", "2026-02-09", 1_030_000_000)], [settlement("2026-03-03", "-2804.97")])
+  expected = """
+    Harbour Bank, statement on 2026-04-12
+
+    Date        Entry           Penalty   Interest  Late interest       Net  Breaches
+                as filed           0.00       0.00           0.00      0.00
+    2026-03-03  settlement     4,900.00  -2,100.00           4.97  2,804.97
+    2026-04-12  late interest      0.00       0.00          11.20     11.20
+    2026-04-12  balance        4,900.00  -2,100.00          16.17  2,816.17
+
+    The bank is owed 2,816.17.
+
+    """
+  with_tool(() => expect_output("--statement 2026-04-12 --undo H-1", case, expected))
+}
+
+test "the report adds what was settled to the paid figures, without late interest" with scenarios {
+  case =
+    harbour([amendment("H-1", "2026-02-01", 1_030_000_000)], [settlement("2026-02-01", "703.43")])
+  expected = """
+    Harbour Bank
+
+    Period        Avg required        Avg held    Carried in*   Carried out*     Shortfall*  Finding
+    2026-01-05  103,000,000.00  104,000,000.00           0.00   7,000,000.00           0.00  compliant
+      as filed  100,000,000.00  104,000,000.00           0.00  28,000,000.00           0.00  compliant
+    2026-01-12  100,000,000.00  100,000,000.00           0.00           0.00           0.00  compliant
+    2026-01-19  100,000,000.00   97,000,000.00   7,000,000.00           0.00  14,000,000.00  new breach, offense 1
+      as filed  100,000,000.00   97,000,000.00  21,000,000.00           0.00           0.00  compliant
+    2026-01-26  100,000,000.00   95,000,000.00           0.00           0.00  35,000,000.00  breach, offense 2
+      as filed  100,000,000.00   95,000,000.00           0.00           0.00  35,000,000.00  breach, offense 1
+
+    Period      Penalty due      Paid  Correction  Interest due       Paid  Correction
+    2026-01-05         0.00      0.00        0.00     72,100.00  72,100.00        0.00
+    2026-01-12         0.00      0.00        0.00     70,000.00  70,000.00        0.00
+    2026-01-19     1,400.00  1,400.00        0.00     67,900.00  67,900.00        0.00
+    2026-01-26     7,000.00  3,500.00    3,500.00     66,500.00  66,500.00        0.00
+
+    Penalties change by 3,500.00 and interest by 0.00. The bank owes 3,500.00.
+
+    * In money-days: a balance times the days that it was held.
+
+    """
+  with_tool(() => expect_output("", case, expected))
+}
+
+const three_regimes = """
+  \{"policy":[
+    \{"terms":\{COMMON,"required_interest":0.0365,"days_in_year":365,"late_interest":0.0365},
+      "periods":[\{"start":"2026-01-05","end":"2026-01-11"}]},
+    \{"terms":\{COMMON,"required_interest":0.036,"days_in_year":360,"late_interest":0.072},
+      "periods":[\{"start":"2026-01-12","end":"2026-01-18"}]},
+    \{"terms":\{COMMON,"required_interest":0.0365,"days_in_year":365},
+      "periods":[\{"start":"2026-01-19","end":"2026-01-25"}]}],
+  "banks":[
+    \{"name":"Reef Savings","filings":[
+      \{"period":"2026-01-05","deposits":\{"demand":1000000},"paid":\{"interest":80},
+        "holdings":[100000,100000,100000,100000,100000,100000,100000]},
+      \{"period":"2026-01-12","deposits":\{"demand":1000000},"paid":\{"interest":107.50},
+        "holdings":[100000,100000,100000,100000,100000,100000,100000]},
+      \{"period":"2026-01-19","deposits":\{"demand":1000000},"paid":\{"interest":63},
+        "holdings":[90000,90000,90000,90000,90000,90000,90000]}]},
+    \{"name":"Lagoon Trust","filings":[
+      \{"period":"2026-01-05","deposits":\{"demand":1000000},"paid":\{"interest":60},
+        "holdings":[100000,100000,100000,100000,100000,100000,100000]}]}]}
+  """
+
+test "each bank has a statement, and each period its own late interest" with scenarios {
+  common = """
+    "ratios":\{"demand":0.10},"carry_limit":0.05,"carry_periods":2,
+    "penalty_scale":[0.0365,0.073,0.146],"lookback_periods":4,"excess_interest":0
+    """
+  case = three_regimes.replace("COMMON", common)
+  expected = """
+    Reef Savings, statement on 2026-02-05
+
+    Date        Entry          Penalty  Interest  Late interest     Net  Breaches
+                as filed         -7.00    -47.50           0.00  -54.50
+    2026-02-05  late interest     0.00      0.00          -0.17   -0.17
+    2026-02-05  balance          -7.00    -47.50          -0.17  -54.67
+
+    The bank owes 54.67.
+
+    Lagoon Trust, statement on 2026-02-05
+
+    Date        Entry          Penalty  Interest  Late interest    Net  Breaches
+                as filed          0.00     10.00           0.00  10.00
+    2026-02-05  late interest     0.00      0.00           0.03   0.03
+    2026-02-05  balance           0.00     10.00           0.03  10.03
+
+    The bank is owed 10.03.
+
+    """
+  with_tool(() => expect_output("--statement 2026-02-05", case, expected))
+}
+
+test "a wrong settlement, or a date that breaks a rule, is refused" with scenarios {
+  first = amendment("H-1", "2026-02-09", 1_010_000_000)
+  undated = first.replace(`,"received":"2026-02-09"`, "")
+  paid = settlement("2026-03-03", "703.57")
+  (case, message) = each(
+    (
+      harbour([first], [settlement("2026-03-03", "700.00")]),
+      "the settlement on 2026-03-03 needs a net_to_bank of 703.57",
+    ),
+    (
+      harbour([first], [paid, settlement("2026-03-03", "0")]),
+      "the settlement on 2026-03-03 has to be later than the one before it, on 2026-03-03",
+    ),
+    (
+      harbour([amendment("H-1", "2026-01-11", 1)]),
+      `amendment "H-1" has to be received after its period's last day, 2026-01-11`,
+    ),
+    (
+      harbour([first, amendment("H-2", "2026-02-08", 1)]),
+      `amendment "H-2" can't be received before 2026-02-09, the date of an earlier one`,
+    ),
+    (
+      harbour([undated], [paid]),
+      `a statement or a dated settlement needs a received date for amendment "H-1"`,
+    ),
+  )
+  with_tool(() => {
+    arguments = each("", "--undo H-1", "--statement 2026-01-01")
+    expect run_command(arguments, input: case) == refusal("Harbour Bank: {message}")
+  })
+}
+
+test "a statement is refused for an undated amendment, unless it's undone" with scenarios {
+  case = harbour([amendment("H-1", "", 1_030_000_000).replace(`,"received":""`, "")])
+  with_tool(() => {
+    expect run_command("--statement 2026-03-03", input: case) == refusal(
+      `Harbour Bank: a statement or a dated settlement needs a received date for amendment "H-1"`
+    )
+    expect run_command("--statement 2026-03-03 --undo H-1", input: case).stdout
+      .ends_with("0.00\n\nNothing is owed on balance.\n")
+  })
+}
+
+test "a statement with a figure that's too large is refused" with scenarios {
+  case = harbour([]).replace("67900", "92233720368547758.07")
+  with_tool(() => {
+    expect run_command("--statement 2026-03-03", input: case)
+      == refusal("Harbour Bank: the figures on 2026-03-03 are too large to count in cents")
+  })
+}
+
+test "a bad statement date ends the tool with 2" with scenarios {
+  with_tool(() => {
+    result =
+      run_command("--statement {each("2026-02-30", "2026-3-3", "today", "")}", input: settled)
+    expect result.exit_code == 2 and result.stdout == ""
+  })
+}

@@ -2,7 +2,7 @@
 import printf
 import unicode { Align }
 import ./case_file { Case }
-import ./reserves/reserves { Finding, Outcome, Reassessed, Totals }
+import ./reserves/reserves { Finding, Money, Outcome, Reassessed, Totals }
 
 pub fn render(case: Case) -> Text {
   var report = ""
@@ -68,19 +68,21 @@ fn corrections_table(periods: [Reassessed]) -> Text {
 }
 
 fn bottom_line(totals: Totals) -> Text {
+  penalties = figure(totals.penalty_correction)
+  interest = figure(totals.interest_correction)
+  "Penalties change by {penalties} and interest by {interest}. {who_owes(totals.net_to_bank)}"
+}
+
+pub fn who_owes(net_to_bank: Money) -> Text {
   // The sign is dropped from the text, since the most negative Money has no absolute value.
-  net = figure(totals.net_to_bank)
-  balance = if totals.net_to_bank > 0 {
+  net = figure(net_to_bank)
+  if net_to_bank > 0 {
     "The bank is owed {net}."
-  } else if totals.net_to_bank < 0 {
+  } else if net_to_bank < 0 {
     "The bank owes {net.trim_prefix("-")}."
   } else {
     "Nothing is owed on balance."
   }
-
-  penalties = figure(totals.penalty_correction)
-  interest = figure(totals.interest_correction)
-  "Penalties change by {penalties} and interest by {interest}. {balance}"
 }
 
-fn figure<D: Decimal>(value: D) -> Text { value.text().with_commas() }
+pub fn figure<D: Decimal>(value: D) -> Text { value.text().with_commas() }
