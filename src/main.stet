@@ -5,6 +5,7 @@ import system
 import time { Date }
 import ./case_file { Case }
 import ./json_report
+import ./json_statement
 import ./text_report
 import ./text_statement
 
@@ -14,7 +15,7 @@ data Options {
   file: cli.File?,
   undo: List<Text>,  // leave out this amendment
   statement: Date?,  // print each bank's statement on this date, in place of the report
-  json: Bool,        // print JSON, which also says where each carried surplus came from
+  json: Bool,        // print JSON, in which a report also says where each surplus came from
 }
 
 Options is cli.Cli {
@@ -24,7 +25,11 @@ Options is cli.Cli {
 fn report_on(source: [u8], options: Options) -> Text {
   var case = Case.read(source)
   for id in options.undo { case.undo(id) }
-  if options.statement is some(date) { return text_statement.render(case.statements(date)) }
+  if options.statement is some(date) {
+    statements = case.statements(date)
+    if options.json { return json_statement.render(date, statements) }
+    return text_statement.render(statements)
+  }
 
   if options.json { json_report.render(case) } else { text_report.render(case) }
 }

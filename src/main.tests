@@ -218,6 +218,69 @@ test "an undone amendment loses its line, and its settlement stays" with scenari
   with_tool(() => expect_output("--statement 2026-04-12 --undo H-1", case, expected))
 }
 
+test "a statement in JSON leaves out all that doesn't count on its date" with scenarios {
+  case = harbour(
+    [amendment("H-1", "2026-02-01", 1_030_000_000), amendment("H-2", "2026-04-02", 1_010_000_000)],
+    [settlement("2026-02-01", "703.43"), settlement("2026-04-12", "-1.96")],
+  )
+  expected = """
+    \{
+      "date": "2026-02-01",
+      "banks": [
+        \{
+          "name": "Harbour Bank",
+          "lines": [
+            \{
+              "kind": "as_filed",
+              "penalty": 0.00,
+              "interest": 0.00,
+              "late_interest": 0.00,
+              "net_to_bank": 0.00
+            },
+            \{
+              "kind": "amendment",
+              "date": "2026-02-01",
+              "id": "H-1",
+              "penalty": -1400.00,
+              "interest": 2100.00,
+              "late_interest": 0.00,
+              "net_to_bank": 700.00,
+              "new_breaches": [
+                "2026-01-19"
+              ],
+              "cleared_breaches": []
+            },
+            \{
+              "kind": "settlement",
+              "date": "2026-02-01",
+              "penalty": 1400.00,
+              "interest": -2100.00,
+              "late_interest": -3.43,
+              "net_to_bank": -703.43
+            },
+            \{
+              "kind": "late_interest",
+              "date": "2026-02-01",
+              "penalty": 0.00,
+              "interest": 0.00,
+              "late_interest": 3.43,
+              "net_to_bank": 3.43
+            }
+          ],
+          "balance": \{
+            "penalty": 0.00,
+            "interest": 0.00,
+            "late_interest": 0.00,
+            "net_to_bank": 0.00
+          }
+        }
+      ]
+    }
+
+    """
+  with_tool(() => expect_output("--statement 2026-02-01 --json", case, expected))
+}
+
 test "the report adds what was settled to the paid figures, without late interest" with scenarios {
   case =
     harbour([amendment("H-1", "2026-02-01", 1_030_000_000)], [settlement("2026-02-01", "703.43")])
