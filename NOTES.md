@@ -57,7 +57,7 @@
 - A settlement pays exactly what's open on its date, with every amendment in place. If one that it
   paid for is undone, the opposite correction is due.
 - A statement compares an amendment with those before it. In text, each breach has its own word, as
-  in "new 2026-01-19, new 2026-01-26, cleared 2026-01-12".
+  in "new 2026-01-19, new 2026-01-26".
 
 ### What's refused
 - A negative balance or rate. An overdrawn day is entered as 0, since an overdraft is a loan that's

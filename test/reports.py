@@ -138,6 +138,12 @@ def figure(amount):
     return f"{'-' if amount < 0 else ''}{whole:,}.{cents:02}"
 
 
+def who_owes(net):
+    if net == 0:
+        return "Nothing is owed on balance."
+    return f"The bank {'is owed' if net > 0 else 'owes'} {figure(abs(net))}."
+
+
 def finding_line(label, finding, outcome):
     amounts = [
         finding["average_required"], finding["average_held"],
@@ -166,23 +172,23 @@ def expected_lines(report):
         yield " ".join([row["start"], *map(figure, amounts)])
 
     totals = report["totals"]
-    net = totals["net_to_bank"]
-    balance = "Nothing is owed on balance"
-    if net != 0:
-        balance = f"The bank {'is owed' if net > 0 else 'owes'} {figure(abs(net))}"
     yield (f"Penalties change by {figure(totals['penalty_correction'])} "
-           f"and interest by {figure(totals['interest_correction'])}. {balance}.")
+           f"and interest by {figure(totals['interest_correction'])}. "
+           f"{who_owes(totals['net_to_bank'])}")
+
+
+def encode(case):
+    # Python can't write an exact decimal in JSON, so each is a marked string that loses its quotes.
+    def marked(number):
+        whole, places = divmod(abs(int(number * 10**8)), 10**8)
+        return f"<{'-' if number < 0 else ''}{whole}.{f'{places:08}'.rstrip('0') or 0}>"
+
+    return json.dumps(case, default=marked).replace('"<', "").replace('>"', "")
 
 
 def run(case, *arguments):
-    # Python can't write an exact decimal in JSON, so each is a marked string that loses its quotes.
-    def marked(number):
-        whole, places = divmod(int(number * 10**8), 10**8)
-        return f"<{whole}.{f'{places:08}'.rstrip('0') or 0}>"
-
-    source = json.dumps(case, default=marked).replace('"<', "").replace('>"', "")
     command = [os.environ["PROGRAM"], *arguments]
-    return subprocess.check_output(command, input=source, text=True)
+    return subprocess.check_output(command, input=encode(case), text=True)
 
 
 def check(seed):
@@ -208,5 +214,6 @@ def check(seed):
     return [row["outcome"] for report in reports for row in report["periods"]]
 
 
-outcomes = {outcome for seed in range(300) for outcome in check(seed)}
-assert outcomes == set(OUTCOMES.values())
+if __name__ == "__main__":
+    outcomes = {outcome for seed in range(300) for outcome in check(seed)}
+    assert outcomes == set(OUTCOMES.values())
