@@ -57,5 +57,32 @@ def check(banks, periods, days):
     assert not any("breach" in period["original"] for period in report["banks"][0]["periods"])
 
 
+def check_statement(periods, days):
+    print(f"a statement of {periods} periods of {days} days")
+    case = make_case(1, periods, days, reach=periods)
+    [regime], [bank] = case["policy"], case["banks"]
+    regime["terms"]["late_interest"] = 3.6
+    received = date(2060, 1, 1)
+    for amendment in bank["amendments"]:
+        amendment["received"] = str(received)
+
+    # Each penalty earns 1% a day, which is a cent for each 1.00 of it.
+    ends = [date.fromisoformat(period["end"]) for period in regime["periods"][periods // 2:]]
+    penalties = [days] + [2 * days] * (len(ends) - 1)
+    late_cents = sum(penalty * (received - end).days for penalty, end in zip(penalties, ends))
+
+    # Nothing is owed at any year's settlement, until the amendments come.
+    bank["settlements"] = [{"date": f"{year}-01-01", "net_to_bank": 0} for year in range(1950, 2061)]
+    bank["settlements"][-1]["net_to_bank"] = -(100 * sum(penalties) + late_cents) / 100
+    with open("case.json", "w") as file:
+        json.dump(case, file)
+
+    [statement] = json.loads(run("--json", "--statement", "2070-01-01"), parse_float=Decimal)["banks"]
+    assert len(statement["lines"]) == 2 + len(bank["amendments"]) + len(bank["settlements"])
+    assert statement["lines"][-1]["late_interest"] * 100 == -late_cents
+    assert not any(statement["balance"].values())
+
+
 check(banks=30, periods=2600, days=14)
 check(banks=1, periods=36500, days=1)
+check_statement(periods=2600, days=14)
