@@ -42,8 +42,10 @@ pub type Account {
   settlements: List<Settled>,
   has_undated_settlement: Bool,
 }
-  claim @paid.size == @filed.size
+  claim @paid.size == @filed.size and @first_paid.size == @filed.size
   claim every revision in @revisions { revision.at < @filed.size }
+  claim every revision in @revisions { is_after_its_period(revision, @filed) }
+  claim dates_rise(@settlements)
   claim every at in 1..@filed.size { @filed[at].period.follows(@filed[at - 1].period) }
   claim is_in_order(@filed)
 
@@ -52,7 +54,13 @@ pub type Account {
     @filed.size >= (old @filed).size and identical(@filed[..(old @filed).size], (old @filed)[..])
   }
 
-  claim every method except [settle] { @paid[..(old @paid).size] == old @paid }
+  claim every method { @first_paid[..(old @first_paid).size] == old @first_paid }
+  claim every method except [settle, settle_on] { @paid[..(old @paid).size] == old @paid }
+
+  // Nothing, not even an undo, changes what a dated settlement paid.
+  claim every method { (old @settlements).is_prefix_of(@settlements) }
+  claim every method except [settle_on] { @settlements == old @settlements }
+  claim every method except [settle] { @has_undated_settlement == old @has_undated_settlement }
 
   // Only `amend` and `undo` change the amendments, or which ids are in use.
   claim every method except [amend, undo] { @revisions == old @revisions }
@@ -129,10 +137,12 @@ pub fn Account.new() -> Account {
 // Adds the bank's next period. Its first may be any in the calendar.
 pub fn Account.file(edit self, policy: Policy, filing: Filing) fails Refusal {
   claim never panics
-  claim succeeds == can_file(old @filed, policy, filing)
+  claim succeeds
+    == (can_file(old @filed, policy, filing) and is_filed_in_time(policy, filing, @settlements))
   claim if fails { identical(self, old self) }
   claim @revisions == old @revisions
   claim if succeeds { @paid == old @paid + [filing.paid] }
+  claim if succeeds { @first_paid == old @first_paid + [filing.paid] }
   claim if succeeds {
     @filed.last() is some(added)
       and identical(@filed, old @filed + [added])
@@ -162,7 +172,10 @@ pub fn Account.file(edit self, policy: Policy, filing: Filing) fails Refusal {
 // Of a period's amendments, the latest that hasn't been undone is in effect.
 pub fn Account.amend(edit self, amendment: Amendment) fails Refusal {
   claim never panics
-  claim succeeds == (not (old self).has_amendment(amendment.id) and can_amend(@filed, amendment))
+  claim succeeds
+    == (not (old self).has_amendment(amendment.id)
+      and can_amend(@filed, amendment)
+      and is_received_in_time(amendment, @filed, old @revisions, @settlements))
   claim if fails { identical(self, old self) }
   claim identical(@filed, old @filed) and @paid == old @paid
   claim if succeeds { @revisions == old @revisions + [checked(amendment, @filed)] }
@@ -175,6 +188,10 @@ pub fn Account.amend(edit self, amendment: Amendment) fails Refusal {
     has_taken_effect(amendment, @filed, (old self).findings(), @findings())
   }
 
+  claim every at, position in @filed {
+    if position.period.start < amendment.period { (old self).starts_like(self, at + 1) }
+  }
+
   if @has_amendment(amendment.id) { fail :duplicate_amendment(amendment.id) }
 
   revision = checked(amendment, @filed)
@@ -183,6 +200,12 @@ pub fn Account.amend(edit self, amendment: Amendment) fails Refusal {
 }
 
 fn Account.check_received(self, revision: Revision, received: Date) fails Refusal {
+  proved require revision.at < @filed.size
+
+  claim succeeds
+    == (@filed[revision.at].period.end < received
+      and is_in_turn(received, @revisions, @settlements))
+
   end = @filed[revision.at].period.end
   if received <= end { fail :received_too_soon(revision.id, end) }
 
@@ -263,6 +286,7 @@ pub fn Account.reassess(self) -> List<Reassessed> {
 pub fn Account.settle(edit self) {
   claim never panics
   claim identical(@filed, old @filed) and @revisions == old @revisions
+  claim @has_undated_settlement
   claim every at, finding in @findings() {
     @paid[at].interest == finding.interest and @paid[at].penalty == finding.penalty()
   }

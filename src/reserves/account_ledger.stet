@@ -9,13 +9,15 @@ data Settled { date: Date, paid: Figures, payments: List<Payment> }
 data Payment { at: Size, cents: i128 }
 
 // All that counts on a date. A statement is made from this alone, so nothing later can change it.
-data Ledger {
+type Ledger {
   date: Date,
   filed: List<Position>,
   first_paid: List<Paid>,
   revisions: List<Revision>,
   settlements: List<Settled>,
 }
+  claim @first_paid.size == @filed.size
+  claim every revision in @revisions { revision.at < @filed.size }
 
 // Says what each amendment up to this date cost, and what was then owed.
 pub fn Account.statement(self, date: Date) -> Statement fails Refusal {

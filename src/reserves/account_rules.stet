@@ -22,6 +22,12 @@ spec fn can_file(filed: [Position], policy: Policy, filing: Filing) -> Bool {
     and is_valid_report(scheduled.period, scheduled.terms.value, filing.deposits)
 }
 
+// A period can't be added once it would count on a settlement's date.
+spec fn is_filed_in_time(policy: Policy, filing: Filing, settlements: [Settled]) -> Bool {
+  scheduled = policy.period_starting(filing.period) else return false
+  every settled in settlements { settled.date <= scheduled.period.end }
+}
+
 spec fn is_as_filed(position: Position, policy: Policy, filing: Filing) -> Bool {
   scheduled = policy.period_starting(filing.period) else return false
   position.period.start == filing.period
@@ -52,9 +58,39 @@ spec fn can_amend(filed: [Position], amendment: Amendment) -> Bool {
   }
 }
 
+spec fn is_received_in_time(
+  amendment: Amendment,
+  filed: [Position],
+  revisions: [Revision],
+  settlements: [Settled],
+) -> Bool {
+  received = amendment.received else return true
+  is_in_turn(received, revisions, settlements) and every position in filed {
+    if position.period.start == amendment.period { position.period.end < received }
+  }
+}
+
+spec fn is_in_turn(received: Date, revisions: [Revision], settlements: [Settled]) -> Bool {
+  (every revision in revisions {
+    if revision.received is some(earlier) { earlier <= received }
+  }) and every settled in settlements { settled.date < received }
+}
+
+spec fn is_after_its_period(revision: Revision, filed: [Position]) -> Bool {
+  received = revision.received else return true
+  filed.get(revision.at) is some(position) and position.period.end < received
+}
+
+spec fn dates_rise(settlements: [Settled]) -> Bool {
+  every later in 0..settlements.size {
+    every earlier in 0..later { settlements[earlier].date < settlements[later].date }
+  }
+}
+
 spec fn is_as_amended(revision: Revision, filed: [Position], amendment: Amendment) -> Bool {
   position = filed.get(revision.at) else return false
   revision.id == amendment.id
+    and revision.received == amendment.received
     and position.period.start == amendment.period
     and revision.required.units
       == required_cents(position.period, position.terms.value, amendment.deposits)
@@ -88,9 +124,26 @@ spec fn in_effect(filed: Position, revisions: [Revision], at: Int) -> Volume {
   }
 }
 
-// Says that this account has the other's filings and amendments, apart from one amendment.
+// Says that this account has the other's filings and amendments, apart from one amendment. It
+// may also lack the other's latest dated settlements.
 pub spec fn Account.lacks_only(self, id: Str, other: Account) -> Bool {
-  identical(@filed, other.filed) and @revisions == without(other.revisions, id)
+  identical(@filed, other.filed)
+    and @first_paid == other.first_paid
+    and @revisions == without(other.revisions, id)
+    and @settlements.is_prefix_of(other.settlements)
+}
+
+// Says that no date rules out a call on the other account, which has the amendment, and not on
+// this.
+pub spec fn Account.has_the_dates_of(self, id: Str, other: Account) -> Bool {
+  @settlements == other.settlements
+    and every revision in other.revisions { revision.id != id or revision.received is none }
+}
+
+pub spec fn Account.has_paid_like(self, other: Account) -> Bool {
+  @paid == other.paid
+    and @settlements == other.settlements
+    and @has_undated_settlement == other.has_undated_settlement
 }
 
 // What has been paid for each period.

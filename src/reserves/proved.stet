@@ -1,9 +1,14 @@
 // Rules that span several calls. Each function makes the real calls, and is proved to return true.
-import ./account { Account, Amendment, Filing }
+import ./account { Account, Amendment, Filing, Settlement }
 import ./policy { Policy }
 
 // Every call that can change an account. A new one belongs here too.
-pub type Call = file(Policy, Filing) | amend(Amendment) | undo(Text) | settle
+pub type Call =
+  | file(Policy, Filing)
+  | amend(Amendment)
+  | undo(Text)
+  | settle
+  | settle_on(Settlement)
 
 // Returns false if the account refuses it.
 fn Call.make(self, edit bank: Account) -> Bool {
@@ -12,16 +17,19 @@ fn Call.make(self, edit bank: Account) -> Bool {
     :amend(amendment) => bank.amend(amendment) catch _ { return false }
     :undo(id) => bank.undo(id) catch _ { return false }
     :settle => bank.settle()
+    :settle_on(settlement) => bank.settle_on(settlement) catch _ { return false }
   }
 
   true
 }
 
+fn Call.is_payment(self) -> Bool { self is :settle | :settle_on(_) }
+
 spec fn Call.names(self, id: Str) -> Bool {
   match self {
     :amend(amendment) => amendment.id == id
     :undo(undone) => undone == id
-    :file(_, _) | :settle => false
+    :file(_, _) | :settle | :settle_on(_) => false
   }
 }
 
@@ -59,6 +67,7 @@ pub fn undo_restores_every_figure(before: Account, amendment: Amendment) -> Bool
 
   var after = copy before
   after.amend(amendment) catch _ { return true }
+  prove before.lacks_only(amendment.id, after)
   after.undo(amendment.id) catch _ { return false }
   prove identical(after, before)
   after.reassess() == before.reassess()
@@ -82,7 +91,8 @@ pub fn undo_leaves_no_trace(before: Account, undone: Amendment, kept: Amendment)
 }
 
 // However many filings, settlements and other amendments or undos came after an amendment, undoing
-// it gives the findings that they would have given without it. Each is accepted or refused alike.
+// it gives the findings that they would have given without it. Each is accepted or refused alike,
+// unless the amendment or a settlement has a date, which can rule out a later call.
 pub fn late_undo_leaves_no_trace(before: Account, undone: Amendment, calls: [Call]) -> Bool {
   proved require every call in calls { not call.names(undone.id) }
 
@@ -90,15 +100,17 @@ pub fn late_undo_leaves_no_trace(before: Account, undone: Amendment, calls: [Cal
 
   var amended = copy before, plain = copy before
   amended.amend(undone) catch _ { return true }
+  has_dates = undone.received is not none or calls.any(made => made is :settle_on(_))
   for at, call in calls {
     invariant plain.lacks_only(undone.id, amended) and amended.has_amendment(undone.id)
-    invariant calls[..at].any(made => made is :settle) or plain.payments() == amended.payments()
+    invariant has_dates or plain.has_the_dates_of(undone.id, amended)
+    invariant calls[..at].any(made => made.is_payment()) or plain.has_paid_like(amended)
 
-    if not make_on_both(call, edit plain, edit amended, undone.id) { return false }
+    if not make_on_both(call, edit plain, edit amended, undone.id, has_dates) { return false }
   }
 
   amended.undo(undone.id) catch _ { return false }
-  if not calls.any(made => made is :settle) {
+  if not calls.any(made => made.is_payment()) {
     prove identical(amended, plain)
     return amended.reassess() == plain.reassess()
   }
@@ -110,21 +122,33 @@ pub fn late_undo_leaves_no_trace(before: Account, undone: Amendment, calls: [Cal
       == plain.reassess().map(period => period.revised)
 }
 
-// Returns true if both accounts accept the call, or both refuse it.
-fn make_on_both(call: Call, edit plain: Account, edit amended: Account, id: Str) -> Bool {
+// Returns true if both accounts accept the call, or both refuse it. With dates, a call is made on
+// `plain` only if `amended` accepts it, and not if it's a settlement of `amended`'s own balance.
+fn make_on_both(
+  call: Call,
+  edit plain: Account,
+  edit amended: Account,
+  id: Str,
+  has_dates: Bool,
+) -> Bool {
   proved require plain.lacks_only(id, amended), amended.has_amendment(id), not call.names(id)
+  proved require has_dates or (plain.has_the_dates_of(id, amended) and call is not :settle_on(_))
 
   claim result
   claim plain.lacks_only(id, amended) and amended.has_amendment(id)
-  claim if call is not :settle and (old plain).payments() == (old amended).payments() {
-    plain.payments() == amended.payments()
+  claim has_dates or plain.has_the_dates_of(id, amended)
+  claim if not call.is_payment() and (old plain).has_paid_like(old amended) {
+    plain.has_paid_like(amended)
   }
 
   if call is :undo(other) {
     proof account.undos_commute(amended, id, other)
   }
 
-  call.make(edit plain) == call.make(edit amended)
+  is_accepted = call.make(edit amended)
+  if call is :settle_on(_) or (has_dates and not is_accepted) { return true }
+
+  call.make(edit plain) == is_accepted
 }
 
 // Once the corrections are settled, none is asked for again.
@@ -152,13 +176,17 @@ pub fn payments_add_up(before: Account, at: Size, calls: [Call]) -> Bool {
     invariant interest == bank.payments()[at].interest.units
     invariant penalty == bank.payments()[at].penalty.units
 
-    if call is :settle {
-      settled = bank.reassess()[at]
-      interest += settled.interest_correction().units
-      penalty += settled.penalty_correction().units
-    }
-
+    open = bank.reassess()[at]
     _ = call.make(edit bank)
+    if call is :settle {
+      interest += open.interest_correction().units
+      penalty += open.penalty_correction().units
+    } else if call is :settle_on(_) {
+      // What this pays is claimed on `settle_on` itself.
+      now = bank.reassess()[at].paid
+      interest += (now.interest - open.paid.interest).units
+      penalty += (now.penalty - open.paid.penalty).units
+    }
   }
 
   last = bank.reassess()[at]
