@@ -1,11 +1,11 @@
 // One bank's reserve account. What was first filed is never overwritten and no finding is stored,
 // so undoing an amendment only has to forget it.
-part account_ledger, account_rules
+part account_ledger, account_rules, ledger_rules
 
 import json { Json }
 import time { Date }
 import ./assessment { Finding, Position }
-import ./corrections { Paid, Reassessed }
+import ./corrections { Paid, Reassessed, penalty_due }
 import ./late_interest { late_cents }
 import ./money { Amount, Money, MoneyDays, Volume, is_countable }
 import ./policy { BadReport, Deposits, Period, Policy, Terms }

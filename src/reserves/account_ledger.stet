@@ -21,6 +21,16 @@ type Ledger {
 
 // Says what each amendment up to this date cost, and what was then owed.
 pub fn Account.statement(self, date: Date) -> Statement fails Refusal {
+  claim succeeds == (@is_dated() and @ledger_on(date).statement() is not none)
+  claim if succeeds { @ledger_on(date).statement() == result }
+  claim if succeeds {
+    result.date == date and result.balance.are_total_of(result.lines)
+  }
+
+  claim if succeeds {
+    @ledger_on(date).is_open(result.balance, @ledger_on(date).findings())
+  }
+
   @check_dated()
   @ledger_on(date).statement() else fail :figures_too_large(date)
 }
@@ -35,7 +45,7 @@ pub fn Account.settle_on(edit self, settlement: Settlement) fails Refusal {
   }
 
   ledger = @ledger_on(date)
-  findings = assessment.assess(corrected(ledger.filed, ledger.revisions))
+  findings = ledger.findings()
   open = ledger.balance(findings) else fail :figures_too_large(date)
   if settlement.net_to_bank != open.net_to_bank { fail :wrong_settlement(date, open.net_to_bank) }
 
@@ -50,6 +60,8 @@ pub fn Account.settle_on(edit self, settlement: Settlement) fails Refusal {
 }
 
 fn Account.check_dated(self) fails Refusal {
+  claim succeeds == @is_dated()
+
   undated = @revisions.filter(revision => revision.received is none)
   if not undated.is_empty() {
     fail :undated_amendments(undated.map(revision => revision.id))
@@ -59,6 +71,8 @@ fn Account.check_dated(self) fails Refusal {
 }
 
 fn Account.ledger_on(self, date: Date) -> Ledger {
+  claim result.is_what_counts(self, date)
+
   ended = @filed.find_where(position => position.period.end >= date) else @filed.size
   Ledger {
     date,
@@ -69,36 +83,84 @@ fn Account.ledger_on(self, date: Date) -> Ledger {
   }
 }
 
+fn Ledger.findings(self) -> List<Finding> { @findings_after(@revisions.size) }
+
+// The findings on only the first `count` amendments.
+fn Ledger.findings_after(self, count: Size) -> List<Finding> {
+  require count <= @revisions.size
+
+  claim result.size == @filed.size
+
+  assessment.assess(corrected(@filed, @revisions[..count]))
+}
+
 // Returns none if a figure is too large to count.
 fn Ledger.statement(self) -> Statement? {
-  var findings = assessment.assess(@filed)
+  claim if result is some(printed) {
+    printed.date == @date
+      and printed.balance.are_total_of(printed.lines)
+      and @is_open(printed.balance, @findings())
+  }
+
+  original = @findings_after(0)
   as_filed = try Figures.of_cents(
-    penalty: @penalty_to_bank(findings),
-    interest: @interest_to_bank(findings),
+    penalty: @penalty_to_bank(original),
+    interest: @interest_to_bank(original),
     late_interest: 0,
   )
 
+  // The sort is stable, so a day's amendments stay as listed, and before its settlement.
+  var dated = (try @amendment_lines()) + (try @settlement_lines())
+  spec penalty = @open_penalty(@findings()) - as_filed.penalty.units
+  spec interest = @open_interest(@findings()) - as_filed.interest.units
+  spec late = -@settlements.sum(settled => settled.paid.late_interest.units)
+  prove statement.add_up_to(dated, penalty, interest, late)
+  dated.sort_by(line => line.date else panic("only the first line has no date"))
+  prove statement.add_up_to(dated, penalty, interest, late)
+
+  revised = @findings()
+  accrued = try Figures.of_cents(penalty: 0, interest: 0, late_interest: @late_to_bank(revised))
   var lines: List<Line> = [Line { date: none, entry: :as_filed, figures: as_filed }]
+  lines.append(dated)
+  lines.push(Line { date: @date, entry: :late_interest, figures: accrued })
+  Statement { date: @date, lines, balance: try @balance(revised) }
+}
+
+fn Ledger.amendment_lines(self) -> List<Line>? {
+  claim if result is some(lines) { add_up_to_change(lines, @findings_after(0), @findings()) }
+
+  var lines = List<Line>(), before = @findings_after(0)
   for at, revision in @revisions {
-    amended = assessment.assess(corrected(@filed, @revisions[..at + 1]))
-    lines.push(try Line.of_amendment(revision.id, revision.received, findings, amended))
-    findings = amended
+    invariant before == @findings_after(at)
+    invariant add_up_to_change(lines, @findings_after(0), before)
+
+    after = @findings_after(at + 1)
+    lines.push(try Line.of_amendment(revision.id, revision.received, before, after))
+    before = after
   }
 
-  // The sort is stable, so a day's amendments stay as listed, and before its settlement.
-  for settled in @settlements {
+  lines
+}
+
+fn Ledger.settlement_lines(self) -> List<Line>? {
+  claim if result is some(lines) { take_off(lines, @settlements) }
+
+  var lines = List<Line>()
+  for at, settled in @settlements {
+    invariant take_off(lines, @settlements[..at])
+
     lines.push(try Line.of_settlement(settled.date, settled.paid))
   }
 
-  lines[1..].sort_by(line => line.date else panic("only the first line has no date"))
-
-  accrued = try Figures.of_cents(penalty: 0, interest: 0, late_interest: @late_to_bank(findings))
-  lines.push(Line { date: @date, entry: :late_interest, figures: accrued })
-  Statement { date: @date, lines, balance: try @balance(findings) }
+  lines
 }
 
 // What's open, if these are the findings.
 fn Ledger.balance(self, findings: [Finding]) -> Figures? {
+  claim (result is not none)
+    == statement.can_count(@open_penalty(findings), @open_interest(findings), @open_late(findings))
+  claim if result is some(figures) { @is_open(figures, findings) }
+
   Figures.of_cents(
     penalty: @penalty_to_bank(findings)
       - @settlements.sum(settled => i128(settled.paid.penalty.units)),
@@ -121,21 +183,44 @@ fn Ledger.interest_to_bank(self, findings: [Finding]) -> i128 {
 // All the late interest up to the ledger's date, settled or not, in cents. Each period's is rounded
 // once.
 fn Ledger.late_to_bank(self, findings: [Finding]) -> i128 {
+  claim result == @all_late(findings)
+
   var cent_days = List.filled_by(@filed.size, at => {
     net_cents(findings[at], @first_paid[at]) * time.days_between(@filed[at].period.end, @date)
   })
 
-  for settled in @settlements {
+  spec unsettled = cent_days
+  for done, settled in @settlements {
+    invariant cent_days.size == @filed.size
+    invariant every at in 0..@filed.size {
+      cent_days[at] == unsettled[at] - settled_cent_days(@settlements[..done], at, @date)
+    }
+
     days = time.days_between(settled.date, @date)
-    for payment in settled.payments { cent_days[payment.at] -= payment.cents * days }
+    spec before = cent_days
+    for made, payment in settled.payments {
+      invariant cent_days.size == @filed.size
+      invariant every at in 0..@filed.size {
+        cent_days[at] == before[at] - paid_for(settled.payments[..made], at) * days
+      }
+
+      cent_days[payment.at] -= payment.cents * days
+    }
   }
 
   var total: i128 = 0
-  for at, position in @filed { total += late_cents(cent_days[at], position.terms.value) }
+  for at, position in @filed {
+    invariant total == range_list(0, at).sum(done => @late_for(findings, done))
+
+    total += late_cents(cent_days[at], position.terms.value)
+  }
+
   total
 }
 
 // One period's net correction to the bank.
 fn net_cents(finding: Finding, paid: Paid) -> i128 {
+  claim result == net_due(finding, paid)
+
   i128((finding.interest - paid.interest).units) - (finding.penalty() - paid.penalty).units
 }

@@ -64,7 +64,7 @@ pub fn totals(periods: [Reassessed]) -> Totals {
 
 fn in_cents(total: i128) -> Money { Money.units(Int.of(total) else fail TotalTooLarge {}) }
 
-spec fn penalty_due(finding: Finding) -> Int {
+pub spec fn penalty_due(finding: Finding) -> Int {
   if finding.breach is some(breach) { breach.penalty.units } else { 0 }
 }
 

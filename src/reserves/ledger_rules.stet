@@ -1,0 +1,87 @@
+// The terms that the claims on statements and dated settlements use. They repeat the rules without
+// calling the code, so that one slip can't change both. Amounts are in cents, owed to the bank.
+part of account
+
+pub spec fn Account.is_dated(self) -> Bool {
+  not @has_undated_settlement and every revision in @revisions { revision.received is not none }
+}
+
+// The periods that ended before its date, and what's dated on or before it.
+spec fn Ledger.is_what_counts(self, bank: Account, date: Date) -> Bool {
+  @date == date
+    and @filed.size <= bank.filed.size
+    and (every at, position in bank.filed { (at < @filed.size) == (position.period.end < date) })
+    and identical(@filed[..], bank.filed[..@filed.size])
+    and @first_paid == bank.first_paid[..@filed.size]
+    and @revisions
+      == bank.revisions.filter(revision => revision.received is some(day) and day <= date)
+    and @settlements == bank.settlements.filter(settled => settled.date <= date)
+}
+
+spec fn net_due(finding: Finding, paid: Paid) -> Int {
+  finding.interest.units - paid.interest.units - penalty_due(finding) + paid.penalty.units
+}
+
+// The net correction that these payments made for one period.
+spec fn paid_for(payments: [Payment], at: Int) -> Int {
+  payments.sum(payment => if payment.at == at { payment.cents } else { 0 })
+}
+
+// Each net correction that was settled for a period, times the days since.
+spec fn settled_cent_days(settlements: [Settled], at: Int, date: Date) -> Int {
+  settlements.sum(settled => {
+    paid_for(settled.payments, at) * (time.epoch_day(date) - time.epoch_day(settled.date))
+  })
+}
+
+spec fn Ledger.late_for(self, findings: [Finding], at: Int) -> Int {
+  position = @filed.get(at) else return 0
+  finding = findings.get(at) else return 0
+  paid = @first_paid.get(at) else return 0
+  days = time.epoch_day(@date) - time.epoch_day(position.period.end)
+  cent_days = net_due(finding, paid) * days - settled_cent_days(@settlements, at, @date)
+  late_interest.accrued(cent_days, position.terms.value)
+}
+
+spec fn Ledger.all_late(self, findings: [Finding]) -> Int {
+  range_list(0, @filed.size).sum(at => @late_for(findings, at))
+}
+
+spec fn Ledger.open_penalty(self, findings: [Finding]) -> Int {
+  @first_paid.sum(paid => paid.penalty.units)
+    - findings.sum(finding => penalty_due(finding))
+    - @settlements.sum(settled => settled.paid.penalty.units)
+}
+
+spec fn Ledger.open_interest(self, findings: [Finding]) -> Int {
+  findings.sum(finding => finding.interest.units)
+    - @first_paid.sum(paid => paid.interest.units)
+    - @settlements.sum(settled => settled.paid.interest.units)
+}
+
+spec fn Ledger.open_late(self, findings: [Finding]) -> Int {
+  @all_late(findings) - @settlements.sum(settled => settled.paid.late_interest.units)
+}
+
+spec fn Ledger.is_open(self, figures: Figures, findings: [Finding]) -> Bool {
+  figures.are(@open_penalty(findings), @open_interest(findings), @open_late(findings))
+}
+
+spec fn add_up_to_change(lines: [Line], before: [Finding], after: [Finding]) -> Bool {
+  statement.add_up_to(
+    lines,
+    before.sum(finding => penalty_due(finding)) - after.sum(finding => penalty_due(finding)),
+    after.sum(finding => finding.interest.units) - before.sum(finding => finding.interest.units),
+    0,
+  )
+}
+
+// Says that these lines add up to the opposite of what the settlements paid.
+spec fn take_off(lines: [Line], settlements: [Settled]) -> Bool {
+  statement.add_up_to(
+    lines,
+    -settlements.sum(settled => settled.paid.penalty.units),
+    -settlements.sum(settled => settled.paid.interest.units),
+    -settlements.sum(settled => settled.paid.late_interest.units),
+  )
+}
