@@ -38,6 +38,31 @@ pub fn Account.statement(self, date: Date) -> Statement fails Refusal {
 // Records a payment of the whole balance on its date. Make the filings and amendments that count on
 // that date first, since they're refused afterward.
 pub fn Account.settle_on(edit self, settlement: Settlement) fails Refusal {
+  spec was = (old self).ledger_on(settlement.date)
+
+  claim succeeds
+    == ((old self).is_dated()
+      and (old @settlements).all(settled => settled.date < settlement.date)
+      and was.is_settled_by(settlement.net_to_bank, was.findings()))
+  claim if fails { identical(self, old self) }
+  claim identical(@filed, old @filed) and @first_paid == old @first_paid
+  claim if succeeds {
+    @settlements.last() is some(added)
+      and @settlements == old @settlements + [added]
+      and added.date == settlement.date
+      and was.is_open(added.paid, was.findings())
+      and pays_up(added.payments, old @paid, @paid, was.findings())
+  }
+
+  // Nothing is left open on its date.
+  claim if succeeds {
+    @ledger_on(settlement.date).is_clear(@ledger_on(settlement.date).findings())
+  } by {
+    if succeeds {
+      settling_clears(was, @ledger_on(settlement.date), was.findings())
+    }
+  }
+
   date = settlement.date
   @check_dated()
   if @settlements.last() is some(previous) and date <= previous.date {
@@ -51,6 +76,8 @@ pub fn Account.settle_on(edit self, settlement: Settlement) fails Refusal {
 
   var payments = List<Payment>()
   for at, finding in findings {
+    invariant pays_up(payments, old @paid, @paid, findings[..at])
+
     cents = net_cents(finding, @paid[at])
     if cents != 0 { payments.push(Payment { at, cents }) }
     @paid[at] = Paid { interest: finding.interest, penalty: finding.penalty() }

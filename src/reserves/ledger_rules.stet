@@ -85,3 +85,46 @@ spec fn take_off(lines: [Line], settlements: [Settled]) -> Bool {
     -settlements.sum(settled => settled.paid.late_interest.units),
   )
 }
+
+spec fn Ledger.is_settled_by(self, net_to_bank: Money, findings: [Finding]) -> Bool {
+  penalty = @open_penalty(findings)
+  interest = @open_interest(findings)
+  late = @open_late(findings)
+  statement.can_count(penalty, interest, late) and net_to_bank.units == penalty + interest + late
+}
+
+// Each period with one of these findings has had its open correction, and no other has had
+// anything.
+spec fn pays_up(payments: [Payment], before: [Paid], after: [Paid], findings: [Finding]) -> Bool {
+  after.size == before.size and every at in 0..before.size {
+    if at < findings.size {
+      after[at].interest == findings[at].interest
+        and after[at].penalty.units == penalty_due(findings[at])
+        and paid_for(payments, at) == net_due(findings[at], before[at])
+    } else {
+      after[at] == before[at] and paid_for(payments, at) == 0
+    }
+  }
+}
+
+spec fn Ledger.is_clear(self, findings: [Finding]) -> Bool {
+  @open_penalty(findings) == 0 and @open_interest(findings) == 0 and @open_late(findings) == 0
+}
+
+// A settlement has earned no late interest on its own date, so it leaves that total as it was.
+proof fn settling_clears(before: Ledger, after: Ledger, findings: [Finding]) {
+  require identical(after.filed, before.filed), after.first_paid == before.first_paid
+  require after.date == before.date
+  require after.settlements.last() is some(added)
+    and after.settlements == before.settlements + [added]
+    and added.date == before.date
+    and before.is_open(added.paid, findings)
+
+  claim after.is_clear(findings)
+
+  prove every at in 0..before.filed.size {
+    after.late_for(findings, at) == before.late_for(findings, at)
+  }
+
+  prove after.all_late(findings) == before.all_late(findings)
+}

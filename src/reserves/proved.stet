@@ -1,6 +1,7 @@
 // Rules that span several calls. Each function makes the real calls, and is proved to return true.
 import ./account { Account, Amendment, Filing, Settlement }
 import ./policy { Policy }
+import ./statement { Figures }
 
 // Every call that can change an account. A new one belongs here too.
 pub type Call =
@@ -192,4 +193,14 @@ pub fn payments_add_up(before: Account, at: Size, calls: [Call]) -> Bool {
   last = bank.reassess()[at]
   interest + last.interest_correction().units == last.revised.interest.units
     and penalty + last.penalty_correction().units == last.revised.penalty().units
+}
+
+// On a settlement's date, every balance is zero.
+pub fn a_settlement_leaves_nothing_open(before: Account, settlement: Settlement) -> Bool {
+  claim result
+
+  var after = copy before
+  after.settle_on(settlement) catch _ { return true }
+  printed = after.statement(settlement.date) catch _ { return true }
+  printed.balance == Figures { penalty: 0, interest: 0, late_interest: 0, net_to_bank: 0 }
 }
