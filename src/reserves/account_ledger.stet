@@ -98,6 +98,7 @@ fn Account.check_dated(self) fails Refusal {
 }
 
 fn Account.ledger_on(self, date: Date) -> Ledger {
+  claim never panics
   claim result.is_what_counts(self, date)
 
   ended = @filed.find_where(position => position.period.end >= date) else @filed.size

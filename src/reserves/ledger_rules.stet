@@ -13,9 +13,16 @@ spec fn Ledger.is_what_counts(self, bank: Account, date: Date) -> Bool {
     and (every at, position in bank.filed { (at < @filed.size) == (position.period.end < date) })
     and identical(@filed[..], bank.filed[..@filed.size])
     and @first_paid == bank.first_paid[..@filed.size]
-    and @revisions
-      == bank.revisions.filter(revision => revision.received is some(day) and day <= date)
-    and @settlements == bank.settlements.filter(settled => settled.date <= date)
+    and @revisions == received_by(bank.revisions, date)
+    and @settlements == settled_by(bank.settlements, date)
+}
+
+spec fn received_by(revisions: [Revision], date: Date) -> [Revision] {
+  revisions.filter(revision => revision.received is some(day) and day <= date)
+}
+
+spec fn settled_by(settlements: [Settled], date: Date) -> [Settled] {
+  settlements.filter(settled => settled.date <= date)
 }
 
 spec fn net_due(finding: Finding, paid: Paid) -> Int {
@@ -127,4 +134,55 @@ proof fn settling_clears(before: Ledger, after: Ledger, findings: [Finding]) {
   }
 
   prove after.all_late(findings) == before.all_late(findings)
+}
+
+// Says that each amendment with this id was received after the date.
+pub spec fn Account.received_after(self, id: Str, date: Date) -> Bool {
+  every revision in @revisions {
+    revision.id != id or (revision.received is some(day) and day > date)
+  }
+}
+
+// Says that this account differs from the other only in what doesn't count on the date.
+pub spec fn Account.counts_like(self, other: Account, date: Date) -> Bool {
+  @is_dated() == other.is_dated()
+    and other.filed.size <= @filed.size
+    and identical(@filed[..other.filed.size], other.filed[..])
+    and @first_paid[..other.filed.size] == other.first_paid
+    and (every at in other.filed.size..@filed.size { @filed[at].period.end >= date })
+    and received_by(@revisions, date) == received_by(other.revisions, date)
+    and settled_by(@settlements, date) == settled_by(other.settlements, date)
+}
+
+pub proof fn ledgers_agree(one: Account, other: Account, date: Date) {
+  require one.counts_like(other, date)
+  require one.ledger_on(date) returns _, other.ledger_on(date) returns _
+
+  claim identical(one.ledger_on(date), other.ledger_on(date))
+
+  size = one.ledger_on(date).filed.size
+  other_size = other.ledger_on(date).filed.size
+  prove if size < other_size { one.filed[size].period == other.filed[size].period }
+  prove if other_size < size { one.filed[other_size].period.end < date }
+  prove size == other_size
+}
+
+pub proof fn a_later_undo_is_ignored(bank: Account, id: Str, date: Date) {
+  require bank.received_after(id, date)
+
+  claim received_by(without(bank.revisions, id), date) == received_by(bank.revisions, date)
+
+  removal_is_ignored(bank.revisions, id, date)
+}
+
+proof fn removal_is_ignored(revisions: [Revision], id: Str, date: Date) {
+  require every revision in revisions {
+    revision.id != id or (revision.received is some(day) and day > date)
+  }
+
+  claim received_by(without(revisions, id), date) == received_by(revisions, date)
+
+  if revisions.size > 0 {
+    removal_is_ignored(revisions[..revisions.size - 1], id, date)
+  }
 }

@@ -1,7 +1,8 @@
 // Rules that span several calls. Each function makes the real calls, and is proved to return true.
+import time { Date }
 import ./account { Account, Amendment, Filing, Settlement }
 import ./policy { Policy }
-import ./statement { Figures }
+import ./statement { Figures, Statement }
 
 // Every call that can change an account. A new one belongs here too.
 pub type Call =
@@ -203,4 +204,37 @@ pub fn a_settlement_leaves_nothing_open(before: Account, settlement: Settlement)
   after.settle_on(settlement) catch _ { return true }
   printed = after.statement(settlement.date) catch _ { return true }
   printed.balance == Figures { penalty: 0, interest: 0, late_interest: 0, net_to_bank: 0 }
+}
+
+// A filing, amendment, undo or settlement that doesn't count on a date leaves that date's statement
+// as it was, and can't get it refused.
+pub fn a_statement_can_be_reprinted(before: Account, date: Date, call: Call) -> Bool {
+  proved require call.comes_after(date, before)
+
+  claim result
+
+  if call is :undo(id) {
+    proof account.a_later_undo_is_ignored(before, id, date)
+  }
+
+  var after = copy before
+  _ = call.make(edit after)
+  prove after.counts_like(before, date) by { cases call }
+  proof account.ledgers_agree(after, before, date)
+  printed_on(after, date) == printed_on(before, date)
+}
+
+spec fn Call.comes_after(self, date: Date, bank: Account) -> Bool {
+  match self {
+    :file(policy, filing) =>
+      policy.period_starting(filing.period) is some(scheduled) and scheduled.period.end >= date
+    :amend(amendment) => amendment.received is some(received) and received > date
+    :undo(id) => bank.received_after(id, date)
+    :settle_on(settlement) => settlement.date > date
+    :settle => false
+  }
+}
+
+fn printed_on(bank: Account, date: Date) -> Statement? {
+  bank.statement(date) catch _ { none }
 }
