@@ -46,6 +46,7 @@ pub type Account {
   claim every revision in @revisions { revision.at < @filed.size }
   claim every revision in @revisions { is_after_its_period(revision, @filed) }
   claim dates_rise(@settlements)
+  claim @has_undated_settlement or is_reconciled(@filed, @first_paid, @paid, @settlements)
   claim every at in 1..@filed.size { @filed[at].period.follows(@filed[at - 1].period) }
   claim is_in_order(@filed)
 

@@ -83,6 +83,19 @@ pub fn Account.settle_on(edit self, settlement: Settlement) fails Refusal {
     @paid[at] = Paid { interest: finding.interest, penalty: finding.penalty() }
   }
 
+  spec counted = findings.size
+  prove ledger.settlements == @settlements
+  prove @paid[counted..] == @first_paid[counted..]
+  prove @paid[..counted].map(paid => paid.interest.units)
+    == findings.map(finding => finding.interest.units)
+  prove @paid[..counted].map(paid => paid.penalty.units)
+    == findings.map(finding => penalty_due(finding))
+  prove @paid.sum(paid => paid.interest.units)
+    == findings.sum(finding => finding.interest.units)
+      + @first_paid[counted..].sum(paid => paid.interest.units)
+  prove @paid.sum(paid => paid.penalty.units)
+    == findings.sum(finding => penalty_due(finding))
+      + @first_paid[counted..].sum(paid => paid.penalty.units)
   @settlements.push(Settled { date, paid: open, payments })
 }
 

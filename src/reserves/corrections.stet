@@ -69,12 +69,12 @@ pub spec fn penalty_due(finding: Finding) -> Int {
 }
 
 // All the interest that's due less all that was paid, in cents.
-spec fn unpaid_interest(periods: [Reassessed]) -> Int {
+pub spec fn unpaid_interest(periods: [Reassessed]) -> Int {
   periods.sum(period => period.revised.interest.units)
     - periods.sum(period => period.paid.interest.units)
 }
 
-spec fn unpaid_penalties(periods: [Reassessed]) -> Int {
+pub spec fn unpaid_penalties(periods: [Reassessed]) -> Int {
   periods.sum(period => penalty_due(period.revised))
     - periods.sum(period => period.paid.penalty.units)
 }

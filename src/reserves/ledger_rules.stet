@@ -186,3 +186,73 @@ proof fn removal_is_ignored(revisions: [Revision], id: Str, date: Date) {
     removal_is_ignored(revisions[..revisions.size - 1], id, date)
   }
 }
+
+// The paid figures are the filings' plus what the settlements paid, and only for periods that had
+// ended.
+spec fn is_reconciled(
+  filed: [Position],
+  first_paid: [Paid],
+  paid: [Paid],
+  settlements: [Settled],
+) -> Bool {
+  paid.size == filed.size
+    and first_paid.size == filed.size
+    and paid.sum(each => each.interest.units)
+      == first_paid.sum(each => each.interest.units)
+        + settlements.sum(settled => settled.paid.interest.units)
+    and paid.sum(each => each.penalty.units)
+      == first_paid.sum(each => each.penalty.units)
+        - settlements.sum(settled => settled.paid.penalty.units)
+    and every at, position in filed {
+      paid[at] == first_paid[at]
+        or (settlements.last() is some(latest) and position.period.end < latest.date)
+    }
+}
+
+// Says that every amendment and settlement counts on the date, and just the first `count` periods.
+pub spec fn Account.is_up_to(self, date: Date, count: Int) -> Bool {
+  0 <= count <= @filed.size
+    and (every at, position in @filed { (at < count) == (position.period.end < date) })
+    and (every revision in @revisions { revision.received is some(day) and day <= date })
+    and every settled in @settlements { settled.date <= date }
+}
+
+// A statement's penalty and interest balances are those periods' open corrections in `reassess`.
+pub proof fn balances_are_the_open_corrections(bank: Account, date: Date, count: Size) {
+  require bank.is_up_to(date, count)
+  require bank.statement(date) returns _, bank.reassess() returns _
+  require bank.ledger_on(date).findings() returns _, bank.findings() returns _
+
+  claim bank.statement(date).balance.interest.units
+    == corrections.unpaid_interest(bank.reassess()[..count])
+  claim bank.statement(date).balance.penalty.units
+    == -corrections.unpaid_penalties(bank.reassess()[..count])
+
+  ledger = bank.ledger_on(date)
+  periods = bank.reassess()[..count]
+  prove if ledger.filed.size < count { bank.filed[ledger.filed.size].period.end < date }
+  prove if count < ledger.filed.size { bank.filed[count].period.end < date }
+  prove ledger.filed.size == count
+  prove ledger.revisions == bank.revisions
+  prove ledger.settlements == bank.settlements
+  assessment.later_periods_are_ignored(
+    corrected(ledger.filed, ledger.revisions),
+    corrected(bank.filed, bank.revisions),
+    count,
+  )
+  prove periods.map(period => period.revised) == ledger.findings()
+  prove periods.map(period => period.paid) == bank.paid[..count]
+  prove bank.paid[count..] == bank.first_paid[count..]
+  prove periods.sum(period => period.revised.interest.units)
+    == ledger.findings().sum(finding => finding.interest.units)
+  prove periods.sum(period => penalty_due(period.revised))
+    == ledger.findings().sum(finding => penalty_due(finding))
+  prove periods.sum(period => period.paid.interest.units)
+    == bank.paid[..count].sum(paid => paid.interest.units)
+  prove periods.sum(period => period.paid.penalty.units)
+    == bank.paid[..count].sum(paid => paid.penalty.units)
+  prove bank.paid == bank.paid[..count] + bank.first_paid[count..]
+  prove bank.first_paid == ledger.first_paid + bank.first_paid[count..]
+  prove ledger.open_interest(ledger.findings()) == corrections.unpaid_interest(periods)
+  prove ledger.open_penalty(ledger.findings()) == -corrections.unpaid_penalties(periods)
+}
