@@ -143,6 +143,20 @@ fn Ledger.statement(self) -> Statement? {
       and @is_open(printed.balance, @findings())
   }
 
+  // Each amendment and settlement has its line, between "as filed" and "late interest".
+  claim if result is some(printed) {
+    printed.lines.size == @revisions.size + @settlements.size + 2
+      and @shows_as_filed(printed.lines[0], @findings_after(0))
+      and printed.lines[printed.lines.size - 1].entry == :late_interest
+      and printed.lines[printed.lines.size - 1].figures.are(0, 0, @all_late(@findings()))
+  }
+
+  claim if result is some(printed) {
+    (@amendment_lines() is some(amended) and every line in amended { printed.lines.has(line) })
+      and (@settlement_lines() is some(settled)
+        and every line in settled { printed.lines.has(line) })
+  }
+
   original = @findings_after(0)
   as_filed = try Figures.of_cents(
     penalty: @penalty_to_bank(original),
@@ -169,11 +183,19 @@ fn Ledger.statement(self) -> Statement? {
 
 fn Ledger.amendment_lines(self) -> List<Line>? {
   claim if result is some(lines) { add_up_to_change(lines, @findings_after(0), @findings()) }
+  claim if result is some(lines) {
+    lines.size == @revisions.size and every at, line in lines {
+      shows_change(line, @revisions[at], @findings_after(at), @findings_after(at + 1))
+    }
+  }
 
   var lines = List<Line>(), before = @findings_after(0)
   for at, revision in @revisions {
     invariant before == @findings_after(at)
     invariant add_up_to_change(lines, @findings_after(0), before)
+    invariant lines.size == at and every done, line in lines {
+      shows_change(line, @revisions[done], @findings_after(done), @findings_after(done + 1))
+    }
 
     after = @findings_after(at + 1)
     lines.push(try Line.of_amendment(revision.id, revision.received, before, after))
@@ -185,10 +207,16 @@ fn Ledger.amendment_lines(self) -> List<Line>? {
 
 fn Ledger.settlement_lines(self) -> List<Line>? {
   claim if result is some(lines) { take_off(lines, @settlements) }
+  claim if result is some(lines) {
+    lines.size == @settlements.size
+      and every at, line in lines { shows_payment(line, @settlements[at]) }
+  }
 
   var lines = List<Line>()
   for at, settled in @settlements {
     invariant take_off(lines, @settlements[..at])
+    invariant lines.size == at
+      and every done, line in lines { shows_payment(line, @settlements[done]) }
 
     lines.push(try Line.of_settlement(settled.date, settled.paid))
   }

@@ -74,6 +74,27 @@ spec fn Ledger.is_open(self, figures: Figures, findings: [Finding]) -> Bool {
   figures.are(@open_penalty(findings), @open_interest(findings), @open_late(findings))
 }
 
+spec fn Ledger.shows_as_filed(self, line: Line, original: [Finding]) -> Bool {
+  line.entry == :as_filed
+    and line.figures.are(
+      @first_paid.sum(paid => paid.penalty.units) - original.sum(finding => penalty_due(finding)),
+      original.sum(finding => finding.interest.units)
+        - @first_paid.sum(paid => paid.interest.units),
+      0,
+    )
+}
+
+spec fn shows_change(line: Line, revision: Revision, before: [Finding], after: [Finding]) -> Bool {
+  line.date == revision.received
+    and line.entry is :amendment(effect)
+    and effect.id == revision.id
+    and add_up_to_change([line], before, after)
+}
+
+spec fn shows_payment(line: Line, settled: Settled) -> Bool {
+  line.date == settled.date and line.entry == :settlement and take_off([line], [settled])
+}
+
 spec fn add_up_to_change(lines: [Line], before: [Finding], after: [Finding]) -> Bool {
   statement.add_up_to(
     lines,
