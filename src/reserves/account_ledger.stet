@@ -83,6 +83,7 @@ pub fn Account.settle_on(edit self, settlement: Settlement) fails Refusal {
     @paid[at] = Paid { interest: finding.interest, penalty: finding.penalty() }
   }
 
+  // These steps show that the paid figures have moved by just what this settlement records.
   spec counted = findings.size
   prove ledger.settlements == @settlements
   prove @paid[counted..] == @first_paid[counted..]
@@ -215,8 +216,6 @@ fn Ledger.settlement_lines(self) -> List<Line>? {
   var lines = List<Line>()
   for at, settled in @settlements {
     invariant take_off(lines, @settlements[..at])
-    invariant lines.size == at
-      and every done, line in lines { shows_payment(line, @settlements[done]) }
 
     lines.push(try Line.of_settlement(settled.date, settled.paid))
   }

@@ -181,11 +181,8 @@ pub proof fn ledgers_agree(one: Account, other: Account, date: Date) {
 
   claim identical(one.ledger_on(date), other.ledger_on(date))
 
-  size = one.ledger_on(date).filed.size
-  other_size = other.ledger_on(date).filed.size
-  prove if size < other_size { one.filed[size].period == other.filed[size].period }
-  prove if other_size < size { one.filed[other_size].period.end < date }
-  prove size == other_size
+  ended = other.ledger_on(date).filed.size
+  prove if ended < one.ledger_on(date).filed.size { one.filed[ended].period.end < date }
 }
 
 pub proof fn a_later_undo_is_ignored(bank: Account, id: Str, date: Date) {

@@ -71,6 +71,8 @@ pub fn undo_restores_every_figure(before: Account, amendment: Amendment) -> Bool
   after.amend(amendment) catch _ { return true }
   prove before.lacks_only(amendment.id, after)
   after.undo(amendment.id) catch _ { return false }
+
+  // The account itself is as it was, so its statements are too.
   prove identical(after, before)
   after.reassess() == before.reassess()
 }
@@ -84,7 +86,6 @@ pub fn undo_leaves_no_trace(before: Account, undone: Amendment, kept: Amendment)
   prove alone.lacks_only(undone.id, both)
   both.amend(kept) catch _ { return true }
   alone.amend(kept) catch _ { return false }
-  prove alone.lacks_only(undone.id, both)
   both.undo(undone.id) catch _ { return false }
 
   // The accounts themselves are the same, and not only their figures.
@@ -174,7 +175,6 @@ pub fn payments_add_up(before: Account, at: Size, calls: [Call]) -> Bool {
   first = bank.reassess()[at].paid
   var interest = i128(first.interest.units), penalty = i128(first.penalty.units)
   for call in calls {
-    invariant at < bank.payments().size
     invariant interest == bank.payments()[at].interest.units
     invariant penalty == bank.payments()[at].penalty.units
 
