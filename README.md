@@ -2,7 +2,8 @@
 
 A library, with a small command, that reassesses banks' past reserve compliance after they amend
 their deposit reports. It recalculates the requirement, follows a lost or gained surplus into later
-periods, and returns revised findings, penalties and corrections to the interest already paid.
+periods, and returns revised findings, penalties and corrections to the interest already paid. A
+dated statement of account says which amendment cost what, with settlements and late interest.
 
 ## The command
 Build it with `stet release -o out/reserves`. Then:
@@ -10,10 +11,11 @@ Build it with `stet release -o out/reserves`. Then:
     out/reserves examples/island.json              # prints examples/island.txt
     out/reserves examples/island.json --undo H-1   # as if that amendment had never been made
     out/reserves examples/island.json --json       # also says where each carried surplus came from
+    out/reserves examples/settled.json --statement 2026-04-12   # prints examples/settled.txt
 
 It never changes the file. It exits with 1 for a mistake in the case or an unknown amendment, 2 for
-a wrong option or a file that can't be read, and 3 if the report couldn't be written. If the reader
-of a pipe goes away, it exits with 141, and if `--help` couldn't be written, with 101.
+a wrong option, a bad DATE or a file that can't be read, and 3 if the report couldn't be written. If
+the reader of a pipe goes away, it exits with 141, and if `--help` couldn't be written, with 101.
 
 A case, such as [examples/island.json](examples/island.json), has a `policy` and `banks`. Amounts
 have up to 2 decimal places. Rates have up to 8, and 0.05 is 5%. The policy is a list of regimes,
@@ -27,23 +29,55 @@ each with its consecutive `periods` and their `terms`:
 | `penalty_scale` | Annual rates on a shortfall, for a first offense, a second and so on. The last one repeats |
 | `lookback_periods` | How many earlier periods are searched for breaches |
 | `required_interest`, `excess_interest` | Annual rates paid on holdings up to the requirement, and above it |
+| `late_interest` | The annual rate on a correction while it's open, in either direction. 0 if left out |
 | `days_in_year` | What annual rates are divided by, from 360 to 366 |
 
 Each bank has a `name` and a filing for each of its periods, in order. A filing has the period's
 first day, the average `deposits` as first reported, the `holdings` for every day, and the interest
-and penalty `paid` so far. A `penalty` that's left out counts as 0. Once a correction has been paid,
-update `paid`. Each of a bank's `amendments` replaces one period's whole report, and the last one
-that's listed for a period wins.
+and penalty `paid`. A `penalty` that's left out counts as 0. **Enter an overdrawn day as 0,** since
+an overdraft is a loan that's charged elsewhere.
+
+Each of a bank's `amendments` replaces one period's whole report, and the last one that's listed for
+a period wins. It may have a `received` date, after its period's last day. Down the list, those
+dates never fall.
+
+Once the corrections have been paid, add to the bank's `settlements`, and leave `paid` as it is.
+Each has a `date`, later than the one before, and a `net_to_bank`, which is negative if the bank
+paid. That has to be exactly the statement's balance on that date, or the case is refused with the
+right amount. The report adds settled penalties and interest to the paid figures, and never shows
+late interest. A bank with an undated amendment can have no settlement or statement, so update its
+`paid` by hand.
 
 Surpluses and shortfalls are in *money-days*: being 2,000 short on average for 7 days is 14,000.
 [NOTES.md](NOTES.md) has the choices that were made where the brief is silent.
+
+### Statements
+`--statement DATE` prints each bank's statement in place of the report, as text or with `--json`. It
+counts the periods that ended before DATE, and the amendments and settlements dated on or before it.
+Every figure is money owed to the bank, so a penalty is negative.
+
+| Line | What it shows |
+|-|-|
+| as filed | What the first filings make due, against `paid` |
+| amendment | What it changes, given those before it, and the breaches that it reveals or clears |
+| settlement | What it paid, with the opposite sign. It follows any amendments of the same day |
+| late interest | All of it up to DATE, settled or not |
+| balance | The sum of each column |
+
+A period's late interest starts from its net correction against its filing's `paid`, times the days
+from its last day to DATE. Each net correction that was settled for it is taken off, times the days
+since. That's multiplied by the period's `late_interest`, divided by its `days_in_year`, and rounded
+once to the cent, with a half going away from zero.
+
+Settlements are checked and paid before any `--undo`, and stay as they were. An undone amendment
+loses its line, and everything else is worked out without it.
 
 ## The library
 Add it to your program with `stet add DIR/src/reserves island/reserves`, where DIR is this folder.
 
 ```stet
 import time { Date }
-import island/reserves { Account, Amendment, Filing, Paid, Period, Policy, Regime, Terms }
+import island/reserves { Account, Amendment, Filing, Paid, Period, Policy, Regime, Settlement, Terms }
 
 fn main() {
   start = Date { year: 2026, month: 1, day: 5 }
@@ -57,6 +91,7 @@ fn main() {
     required_interest: 0.0365,
     excess_interest: 0,
     days_in_year: 365,
+    late_interest: 0.365,
   }
   policy = Policy([Regime { terms, periods: [Period { start, end }] }])
 
@@ -68,16 +103,24 @@ fn main() {
     paid: Paid { interest: 70 },
   })
 
-  bank.amend(Amendment { id: "A", period: start, deposits: Map.of_pairs([("demand", 1_100_000)]) })
+  received = Date { year: 2026, month: 1, day: 21 }
+  deposits: reserves.Deposits = Map.of_pairs([("demand", 1_100_000)])
+  bank.amend(Amendment { id: "A", period: start, deposits, received })
   Console.print("{reserves.totals(bank.reassess()).net_to_bank}")  // -7.00
+  Console.print("{bank.statement(received).balance.net_to_bank}")  // -7.07
+  bank.settle_on(Settlement { date: received, net_to_bank: -7.07 })
   bank.undo("A")
-  Console.print("{reserves.totals(bank.reassess()).net_to_bank}")  // 0.00
+  Console.print("{reserves.totals(bank.reassess()).net_to_bank}")  // 7.00
 }
 ```
 
 `reassess` gives each period's `original` and `revised` findings, its `outcome()`, and its
-`penalty_correction()` and `interest_correction()`. `settle` records that the corrections were paid.
-A period keeps the terms that it was filed with, so to correct those, file it in a new Account.
+`penalty_correction()` and `interest_correction()`. `statement` gives the `lines` and `balance` on a
+date, and `settle_on` records that this balance was paid. Make every filing and amendment that
+counts on a settlement's date before you record it, since they're refused afterward. `settle`
+records that the corrections were paid, with no date or late interest, and rules out both of those
+calls. A period keeps the terms that it was filed with, so to correct those, file it in a new
+Account.
 
 ## What's proved
 These hold for every policy and history, from the values that the library is given to those that it
@@ -93,7 +136,8 @@ returns:
   calendar, at first), with a holding for each day and just the categories that have ratios. An
   amendment needs a filed period, those categories and a free id. An id is in use only from its
   amendment until its undo. The period's requirement and holdings also have to fit in 64-bit cents.
-  A refused filing, amendment or undo changes nothing.
+  A `received` date has to be after its period, and not before an earlier amendment's. Nothing is
+  added that would count on the date of a recorded settlement. A refused call changes nothing.
 - **Carryover.** A period carries out its surplus, up to its limit. That's used once, only after it
   was earned, and within its allowed periods. A surplus is drawn on only when none is left that
   lapses sooner, or is older and lapses with it.
@@ -101,26 +145,46 @@ returns:
   could use. The surplus carried in and the shortfall make up exactly what wasn't held. An offense's
   number and rate come from the breaches in the same, corrected, history and within the lookback.
   Penalties and interest are the exact amounts, rounded to the nearest cent.
-- **Undo.** After any number of filings, settlements and other amendments or undos, undoing an
-  amendment gives the findings that they would have given without it. If nothing was settled in
-  between, the payments and corrections are the same too.
+- **Undo.** After any number of accepted filings, settlements and other amendments or undos, undoing
+  an amendment gives the findings that they would have given without it. If nothing was settled in
+  between, the whole account is the same, and so are its statements. An undo only removes the
+  amendment, and no call changes what a dated settlement paid.
 - **Corrections.** Each is exactly what's due less what was paid, and so are the totals, which are
   refused only if they don't fit in 64-bit cents. Through any calls, a period's first payment, its
   settled corrections and its open one add up to what's due. Right after `settle`, every correction
   is zero. An outcome says whether the period was in breach as first filed, and whether it is now.
+- **Statements.** One counts just the periods, amendments and settlements that its date allows, and
+  is refused if any amendment or settlement is undated. Each line has the figures that are described
+  above, with late interest to the cent, and it adds up across and down. On a date when all the
+  amendments and settlements count, its penalty and interest balances are the counted periods' open
+  corrections in `reassess`. A filing, dated amendment, undo or dated settlement that doesn't count
+  on its date leaves it exactly as it was.
+- **Dated settlements.** One is accepted exactly when nothing is undated, it's later than the last,
+  and its amount is the balance on its date, whose figures have to fit in 64-bit cents. It pays each
+  counted period's open correction, and nothing for any other. Right after it, every balance on its
+  date is zero.
 - **No panics** in making a policy, or in `file`, `amend`, `undo`, `settle`, `reassess` or `totals`.
   That doesn't cover running out of memory.
 
 The claims are at the top of their functions, and those that span several calls are in
-[proved.stet](src/reserves/proved.stet). The proofs stop at the library: none is about the command.
+[proved.stet](src/reserves/proved.stet) and [ledger_rules.stet](src/reserves/ledger_rules.stet).
+The proofs stop at the library: none is about the command.
 
 ## What's only tested
-- Reading a case, finding the bank that `--undo` means, and the two reports. Every figure that they
-  print is compared with a separate model, on generated cases with amounts up to near the limit.
+- The order of a statement's dated lines, and the breaches that an amendment's line lists.
+- That a dated bank's statement is refused only for a figure that's too large, and that `statement`
+  and `settle_on` don't panic.
+- Reading a case, finding the bank that `--undo` means, and the reports and statements. Every figure
+  that they print is compared with a separate model, on generated cases with amounts up to near the
+  limit.
 - The exit codes, and which reason a refusal gives and its wording, by examples.
 - Size: a script checks the answers for 30 banks with a century of two-week periods, and for one
   with a century of daily periods. Those have been measured at about 1 and 3 seconds, but no test
   limits the time. At worst, it grows with the square of one bank's periods and amendments.
+- Each settlement, and each amendment on a statement, takes one more reassessment of its bank. The
+  script checks a statement of a century of two-week periods, with 1,300 amendments and 111
+  settlements, in about 2 seconds. One of 36,500 daily periods with a 30-day lookback, 18,250
+  amendments and 1,200 settlements was measured at 70 seconds.
 
 ## What's checked at run time
 The ranges of amounts, rates and terms, that a penalty scale has a rate and doesn't fall, and that a

@@ -15,7 +15,8 @@ import ./statement { Figures, Line, Statement, interest_cents, penalty_cents }
 pub data Filing {
   period: Date,  // Its first day.
   deposits: Deposits,
-  holdings: List<Amount>,  // The closing balance of every day, including weekends and holidays.
+  // The closing balance of every day, including weekends and holidays. An overdrawn day is 0.
+  holdings: List<Amount>,
   paid: Paid,
 }
 
