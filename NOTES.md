@@ -1,12 +1,14 @@
 # Notes
 
 ## Open questions
-1. **What if a period is filed after a settlement that it ended before?** A filing has no date, so
-   the period counts from the day after it ends, and that settlement should have paid it. A case
-   file is then refused if the period changes the settlement's amount. The library refuses such a
-   filing, since the settlement's date would no longer have a zero balance, and the history has to
-   be entered again in a new Account. So file every period that has ended before you settle. Should
-   a filing have a `received` date too?
+1. **Should a listed period count if the bank has filed it, and it's found compliant?** The ticket
+   for `recorded_breaches` says that each listed period counts. Rule 4 and SPEC.md say that only the
+   corrected history's breaches do, and the ticket doesn't withdraw that. So rule 4 is kept: a filed
+   period counts only while its own finding is a breach, listed or not. Otherwise a register that
+   still lists a cleared breach would go on raising the bank's penalties. That goes for a period
+   that's compliant as filed too, since it's what is left when the amendment that revealed a listed
+   breach is undone or corrected. The entry is ignored without a word, since the layouts are fixed.
+   Should the register overrule a finding, or should such a case be refused?
 
 ## Rules that must always hold
 1. A carried surplus is used once: later periods never draw more from a period than it carried out,
@@ -14,7 +16,8 @@
 2. A carried surplus is used only after it was earned, and within its allowed periods.
 3. No bank is fined for a period in which it held enough, or had enough surplus left to cover it.
 4. A repeat-offense rate counts only the breaches in the corrected history, so a cleared breach
-   stops counting.
+   stops counting. A bank's recorded breaches are its history for the periods that it hasn't filed.
+   They never overrule the finding for one that it has.
 5. Undoing an amendment restores every earlier figure to the cent, apart from payments made since.
    It never changes what a settlement paid. Everything else is worked out as if that amendment had
    never been made.
@@ -25,6 +28,11 @@
    is zero.
 9. A statement can be reprinted: no amendment, settlement or period that doesn't count on its date
    changes any figure in it.
+10. Recorded breaches change only offense numbers, their rates and penalties, and the sums that
+    follow from those. They never change a requirement, a carried surplus, a shortfall or the
+    interest on reserves. No period counts twice.
+11. A recorded breach changes no figure of its own period or an earlier one, of a period whose
+    lookback doesn't reach it, or of another bank.
 
 ## Other rules
 ### Findings
@@ -37,7 +45,8 @@
   soonest is spent first, and then the oldest. A deficit is never carried.
 - A surplus keeps the limit and lifetime of the period that earned it. A breach is judged by the
   scale and lookback of its own period, and counts breaches from earlier regimes too.
-- Before a bank's first period, there's no surplus and no breach.
+- Before a bank's first filing, there's no surplus, and no breach but those in `recorded_breaches`.
+  They count as filed and as revised, and the lookback counts the policy's periods, filed or not.
 - There's no tolerance. A cent short for a day is a breach, and an offense even if its penalty
   rounds to nothing.
 - A breach that an amendment reveals is an offense as of its own period, so it can raise penalties
@@ -54,6 +63,9 @@
 - Corrections bear late interest, both ways and not compounded. There's no fine for misreporting.
 - On a date, what counts is the filed periods that ended before it, and the amendments and
   settlements dated on or before it. Within a day, amendments come first, as listed.
+- A filing has no date, so every period that has ended is to be filed before a settlement is
+  recorded. The settlement isn't refused for a missing filing. But the library refuses that filing
+  afterward, and a case file that gains it is refused if it changes the settlement's amount.
 - A settlement pays exactly what's open on its date, with every amendment in place. If one that it
   paid for is undone, the opposite correction is due.
 - A statement compares an amendment with those before it. In text, each breach has its own word, as
@@ -64,6 +76,8 @@
   charged elsewhere.
 - A penalty scale that falls, and annual rates above 100% a day.
 - A report that doesn't list exactly the categories that have ratios, with 0 for an empty one.
+- A recorded breach on a date that starts no period in the policy. In the library, also a first
+  filing whose own policy lacks an earlier recorded period, since the lookback can't be counted.
 - An amendment changes deposits only. Its id has to be unique in a case file. In the library, an id
   is free again after an undo.
 - An amendment received on or before its period's last day, or before any dated one above it. In
