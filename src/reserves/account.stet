@@ -8,7 +8,7 @@ import ./assessment { Finding, Position }
 import ./corrections { Paid, Reassessed, penalty_due }
 import ./late_interest { late_cents }
 import ./money { Amount, Money, MoneyDays, Volume, is_countable }
-import ./policy { BadReport, Deposits, Period, Policy, Terms }
+import ./policy { BadReport, Deposits, Period, Policy, Scheduled, Terms }
 import ./statement { Figures, Line, Statement, interest_cents, penalty_cents }
 
 // A period's record from before any amendment.
@@ -36,6 +36,9 @@ data Revision { id: Text, at: Size, required: Volume, received: Date? }
 
 // `filed`, `first_paid` and `paid` have an item for each period.
 pub type Account {
+  recorded_breaches: Set<Date>,
+  // For each of those that's before the first filing, how many periods before. That filing sets it.
+  periods_back: List<Int>,
   filed: List<Position>,
   first_paid: List<Paid>,  // As each filing gave it.
   paid: List<Paid>,        // With every settlement added.
@@ -72,6 +75,7 @@ pub type Account {
 
 pub type Refusal =
   | not_in_calendar(Date)
+  | breach_not_in_calendar(Date)
   | out_of_sequence(Date)
   | wrong_day_count(period: Period, given: Int)
   | holdings_too_large(Date)
@@ -93,6 +97,7 @@ pub Refusal is Shown {
   fn text(self) -> Text {
     match self {
       :not_in_calendar(start) => "no period starts on {start}"
+      :breach_not_in_calendar(start) => "no period starts on {start}, the date of a recorded breach"
       :out_of_sequence(start) => "period {start} doesn't follow the one filed before it"
       :wrong_day_count(period, given) =>
         "period {period.start} needs a holding for each day: {period.days()}, not {given}"
@@ -127,6 +132,8 @@ pub fn Account.new() -> Account {
   claim every id: Text { not result.has_amendment(id) }
 
   Account {
+    recorded_breaches: Set(),
+    periods_back: [],
     filed: [],
     first_paid: [],
     paid: [],
@@ -136,11 +143,23 @@ pub fn Account.new() -> Account {
   }
 }
 
+// Opens an account for a bank with breaches on record, given by their periods' first days, in any
+// order. They can't be added later, since that would change statements that were already settled.
+pub fn Account.with_recorded_breaches(policy: Policy, starts: [Date]) -> Account fails Refusal {
+  for start in starts {
+    if policy.period_starting(start) is none { fail :breach_not_in_calendar(start) }
+  }
+
+  Account { ..Account(), recorded_breaches: Set.of(starts) }
+}
+
 // Adds the bank's next period. Its first may be any in the calendar.
 pub fn Account.file(edit self, policy: Policy, filing: Filing) fails Refusal {
   claim never panics
   claim succeeds
-    == (can_file(old @filed, policy, filing) and is_filed_in_time(policy, filing, @settlements))
+    == (can_file(old @filed, policy, filing)
+      and is_filed_in_time(policy, filing, @settlements)
+      and ((old @filed).size > 0 or can_look_back(policy, filing.period, @recorded_breaches)))
   claim if fails { identical(self, old self) }
   claim @revisions == old @revisions
   claim if succeeds { @paid == old @paid + [filing.paid] }
@@ -166,9 +185,25 @@ pub fn Account.file(edit self, policy: Policy, filing: Filing) fails Refusal {
 
   held = total_held(filing.holdings) else fail :holdings_too_large(period.start)
   required = total_required(period, scheduled.terms.value, filing.deposits)
-  @filed.push(Position { period, terms: scheduled.terms, required, held })
+  if @filed.is_empty() {
+    @periods_back = count_back(policy, scheduled, @recorded_breaches)
+  }
+
+  reach = scheduled.terms.lookback_periods - @filed.size
+  prior_breaches = @periods_back.count(back => back <= reach)
+  @filed.push(Position { period, terms: scheduled.terms, required, held, prior_breaches })
   @first_paid.push(filing.paid)
   @paid.push(filing.paid)
+}
+
+// Says how many periods before the first filing each earlier breach was. Filings leave no gaps, so
+// any other is filed before a lookback reaches it. Then its finding decides, and so it counts only
+// once, and stops counting if it's cleared.
+fn count_back(policy: Policy, first: Scheduled, breaches: Set<Date>) -> List<Int> fails Refusal {
+  breaches.keys().filter(start => start < first.period.start).map(start => {
+    earlier = policy.period_starting(start) else fail Refusal.breach_not_in_calendar(start)
+    first.number - earlier.number
+  })
 }
 
 // Of a period's amendments, the latest that hasn't been undone is in effect.

@@ -28,6 +28,11 @@ spec fn is_filed_in_time(policy: Policy, filing: Filing, settlements: [Settled])
   every settled in settlements { settled.date <= scheduled.period.end }
 }
 
+// A first filing's policy has to have each earlier period that's on record.
+spec fn can_look_back(policy: Policy, first: Date, recorded: Set<Date>) -> Bool {
+  every start in recorded { start >= first or policy.period_starting(start) is not none }
+}
+
 spec fn is_as_filed(position: Position, policy: Policy, filing: Filing) -> Bool {
   scheduled = policy.period_starting(filing.period) else return false
   position.period.start == filing.period

@@ -7,7 +7,13 @@ import ./money { Amount, AnnualRate, Money, MoneyDays, Volume, is_nearest, rate_
 import ./policy { Period, Terms }
 
 // What a bank had to hold in a period, and what it held.
-pub data Position { period: Period, terms: Frozen<Terms>, required: Volume, held: Volume }
+pub data Position {
+  period: Period,
+  terms: Frozen<Terms>,
+  required: Volume,
+  held: Volume,
+  prior_breaches: Size,  // How many breaches from before the first filing its lookback reaches.
+}
 
 pub data Breach {
   shortfall: Volume,  // What's still missing after carried surplus.
@@ -125,7 +131,7 @@ fn judge(position: Position, take draws: List<Draw>, earlier: [Finding]) -> Find
     held: position.held,
     draws,
     carried_out: position.carried_out(),
-    breach: if shortfall > 0 { breach_of(shortfall, position.terms.value, earlier) } else { none },
+    breach: if shortfall > 0 { breach_of(shortfall, position, earlier) } else { none },
     interest: position.interest(),
   }
 }
@@ -146,8 +152,10 @@ fn Position.interest(self) -> Amount {
   accrued(on_required + on_excess, @terms.value)
 }
 
-fn breach_of(shortfall: Volume, terms: Terms, earlier: [Finding]) -> Breach {
-  repeats = earlier.last_items(terms.lookback_periods).count(finding => finding.breach is not none)
+fn breach_of(shortfall: Volume, position: Position, earlier: [Finding]) -> Breach {
+  terms = position.terms.value
+  repeats = position.prior_breaches
+    + earlier.last_items(terms.lookback_periods).count(finding => finding.breach is not none)
   rate = terms.penalty_scale[min(repeats, terms.penalty_scale.size - 1)]
   penalty = accrued(i128(shortfall.units) * rate.units, terms)
   Breach { shortfall, offense: repeats + 1, rate, penalty }

@@ -7,6 +7,7 @@ fn holding(held: [Volume], terms: Terms = sample_terms()) -> List<Position> {
     terms: Frozen.of(terms),
     required: 10_000,
     held: held[at],
+    prior_breaches: 0,
   })
 }
 

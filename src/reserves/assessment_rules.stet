@@ -49,7 +49,7 @@ spec fn is_fair(finding: Finding, position: Position, earlier: [Finding]) -> Boo
     and is_balanced(finding)
     and carries_within_limit(finding, terms)
     and earns_its_interest(finding, terms)
-    and pays_by_the_scale(finding, terms, earlier)
+    and pays_by_the_scale(finding, position, earlier)
 }
 
 // Carried surplus and the shortfall make up exactly what wasn't held, so a bank that held enough
@@ -76,11 +76,12 @@ spec fn earns_its_interest(finding: Finding, terms: Terms) -> Bool {
   is_nearest(finding.interest, earned, rate_units * terms.days_in_year)
 }
 
-spec fn pays_by_the_scale(finding: Finding, terms: Terms, earlier: [Finding]) -> Bool {
+spec fn pays_by_the_scale(finding: Finding, position: Position, earlier: [Finding]) -> Bool {
   breach = finding.breach else return true
+  terms = position.terms.value
   recent = earlier[max(earlier.size - terms.lookback_periods, 0)..]
   charged = breach.shortfall.units * breach.rate.units
-  breach.offense == 1 + recent.count(other => other.breach is not none)
+  breach.offense == 1 + position.prior_breaches + recent.count(other => other.breach is not none)
     and breach.rate == terms.penalty_scale[min(breach.offense, terms.penalty_scale.size) - 1]
     and is_nearest(breach.penalty, charged, rate_units * terms.days_in_year)
 }

@@ -8,6 +8,7 @@ import ./policy { Period, Policy, Regime, Terms }
 import ./samples { day, deposits_of, span }
 
 type Few = Int where 0 <= it <= 3
+type Early = Int where 0 <= it <= 7
 type Percent = Int where 0 <= it <= 100
 
 // On such small balances, only a high rate shows a wrong number of days in the year.
@@ -50,15 +51,15 @@ data Sketch {
 data Era { rules: Rules, sketches: List<Sketch> } where 1 <= sketches.size <= 3
 
 // The bank misses the calendar's first `skipped` periods, unless that would leave it none.
-data History { eras: List<Era>, skipped: Few } where 1 <= eras.size <= 12
+// `listed` picks its recorded breaches, from the calendar's first few periods.
+data History { eras: List<Era>, skipped: Few, listed: List<Early> } where 1 <= eras.size <= 12
 
 type Step = file | amend(id: Few, period: u8, Report) | undo(Few) | settle
 
 // One period, with all that the model needs to judge it.
 data Row { first_day: Int, rules: Rules, sketch: Sketch }
 
-// The periods that the bank has to file.
-fn History.rows(self) -> List<Row> {
+fn History.calendar(self) -> List<Row> {
   var rows = List<Row>(), first_day = 0
   for era in @eras {
     for sketch in era.sketches {
@@ -67,8 +68,16 @@ fn History.rows(self) -> List<Row> {
     }
   }
 
-  copy rows[min(@skipped, rows.size - 1)..]
+  rows
 }
+
+fn History.missed(self) -> Int { min(@skipped, @calendar().size - 1) }
+
+// The periods that the bank has to file.
+fn History.rows(self) -> List<Row> { copy @calendar()[@missed()..] }
+
+// Whether each period that the bank missed is a recorded breach.
+fn History.past(self) -> List<Bool> { List.filled_by(@missed(), at => @listed.any(n => n == at)) }
 
 // A period whose surplus was used, and how many cents of it.
 data Source { period: Period, cents: Int }
@@ -97,7 +106,7 @@ fn percent(number: Int) -> Rate { Rate.units(number * 1_000_000) }
 
 fn Row.period(self) -> Period { span(@first_day, 1 + @sketch.other_days) }
 
-fn model(rows: [Row]) -> List<Figures> {
+fn model(past: [Bool], rows: [Row]) -> List<Figures> {
   var figures = List<Figures>(), unspent = List<Int>()
   for now, row in rows {
     Row { rules, sketch, .. } = row
@@ -119,7 +128,8 @@ fn model(rows: [Row]) -> List<Figures> {
     }
 
     shortfall = max(required - held - origins.size, 0)
-    offense = 1 + earlier.count(at => now - at <= rules.lookback and figures[at].shortfall > 0)
+    was_breach = past + figures.map(found => found.shortfall > 0)
+    offense = 1 + was_breach.last_items(rules.lookback).count(is_breach => is_breach)
     penalty_percent = rules.rises.first_items(offense).sum(rise => Int(rise))
     excess = max(held - required, 0)
     earned = (held - excess) * rules.required_percent + excess * rules.excess_percent
@@ -203,8 +213,11 @@ fn Row.amendment(self, id: Str, report: Report) -> Amendment {
   Amendment { id, period: day(@first_day), deposits: report.deposits() }
 }
 
-fn account_of(policy: Policy, rows: [Row]) -> Account {
-  var filed = Account()
+fn account_of(history: History, rows: [Row]) -> Account {
+  policy = history.policy()
+  calendar = history.calendar()
+  starts = history.listed.filter_map(at => calendar.get(at)?.period().start)
+  var filed = Account.with_recorded_breaches(policy, starts)
   for row in rows { filed.file(policy, row.filing()) }
   filed
 }
@@ -270,9 +283,10 @@ test "an account agrees with the model after every step" (
 ) {
   policy = history.policy()
   rows = history.rows()
-  original = model(rows)
+  past = history.past()
+  original = model(past, rows)
   var filed = max(rows.size - unfiled, 1)
-  var real = account_of(policy, rows[..filed]), changes = List<Change>()
+  var real = account_of(history, rows[..filed]), changes = List<Change>()
   var paid = rows.map(row => Payment {
     interest: row.sketch.interest_paid,
     penalty: row.sketch.penalty_paid,
@@ -306,13 +320,13 @@ test "an account agrees with the model after every step" (
       }
       :settle => {
         real.settle()
-        for at, due in model(rewritten(rows[..filed], changes)) {
+        for at, due in model(past, rewritten(rows[..filed], changes)) {
           paid[at] = Payment { interest: due.interest, penalty: due.penalty }
         }
       }
     }
 
-    revised = model(rewritten(rows[..filed], changes))
+    revised = model(past, rewritten(rows[..filed], changes))
     expect_agreement(real.reassess(), original[..filed], revised, paid[..filed])
   }
 }
@@ -323,7 +337,7 @@ test "an amendment leaves earlier periods alone, and its undo restores the rest"
   report: Report,
 ) {
   rows = history.rows()
-  var real = account_of(history.policy(), rows)
+  var real = account_of(history, rows)
   before = real.reassess()
   at = Int(period) % rows.size
   real.amend(rows[at].amendment("a", report))

@@ -39,8 +39,8 @@ pub data Regime { terms: Terms, periods: List<Period> }
 
 pub Regime is Json
 
-// One period of the calendar.
-internal data Scheduled { period: Period, terms: Frozen<Terms> }
+// One period of the calendar. They're numbered from 0, across regimes.
+internal data Scheduled { number: Size, period: Period, terms: Frozen<Terms> }
 
 pub type Policy { calendar: Map<Date, Scheduled> }
   claim every start, scheduled in @calendar { scheduled.period.start == start }
@@ -97,7 +97,7 @@ pub fn Policy.new(regimes: [Regime]) -> Policy fails BrokenCalendar {
         fail BrokenCalendar { previous_end, start: period.start }
       }
 
-      calendar[period.start] = Scheduled { period, terms }
+      calendar[period.start] = Scheduled { number: calendar.size, period, terms }
       last_end = period.end
     }
   }
