@@ -9,6 +9,7 @@ data CaseFile is Json { policy: List<Regime>, banks: List<BankRecord> }
 
 data BankRecord {
   name: Text,
+  recorded_breaches: List<Date> = [],
   filings: List<Filing>,
   amendments: List<Amendment> = [],
   settlements: List<Settlement> = [],
@@ -47,7 +48,7 @@ pub fn Case.read(source: [u8]) -> Case {
 }
 
 fn BankRecord.open(self, policy: Policy) -> Account {
-  var opened = Account()
+  var opened = Account.with_recorded_breaches(policy, @recorded_breaches)
   for filing in @filings { opened.file(policy, filing) }
   for amendment in @amendments { opened.amend(amendment) }
   for settlement in @settlements { opened.settle_on(settlement) }

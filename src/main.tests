@@ -1,6 +1,7 @@
 // These tests run the real main on a simulated machine.
 import json
 import server/scenarios { CommandResult, run_command, start_command }
+import ./reserves/samples { span }
 
 const island: Str = embed "../examples/island.json"
 const island_report: Str = embed "../examples/island.txt"
@@ -416,5 +417,222 @@ test "a bad statement date ends the tool with 2" with scenarios {
     result =
       run_command("--statement {each("2026-02-30", "2026-3-3", "today", "")}", input: settled)
     expect result.exit_code == 2 and result.stdout == ""
+  })
+}
+
+// Weeks are counted from the one that starts on 2025-12-08.
+fn regime(first_week: Int, weeks: Int, lookback: Int) -> Text {
+  terms = without_spaces(json.parse(settled).at("policy").item(0).at("terms").json())
+    .replace(`"lookback_periods":4`, "\"lookback_periods\":{lookback}")
+  periods = List.filled_by(weeks, at => {
+    week = span(7 * (first_week + at) - 24, 7)
+    "\{\"start\":\"{week.start}\",\"end\":\"{week.end}\"}"
+  })
+
+  "\{\"terms\":{terms},\"periods\":[{periods.join(",")}]}"
+}
+
+fn case_of(regimes: [Text], banks: [Text]) -> Text {
+  "\{\"policy\":[{regimes.join(",")}],\"banks\":[{banks.join(",")}]}"
+}
+
+// Harbour Bank with recorded breaches, four more weeks before its first, and its last penalty.
+fn listing(recorded: Str, penalty: Int, amendments: [Text] = [], settlements: [Text] = []) -> Text {
+  bank = json.parse(harbour(amendments, settlements))
+    .at("banks")
+    .item(0)
+    .json()
+    .replace("3500", "{penalty}")
+    .replace(`"filings"`, "\"recorded_breaches\":[{recorded}],\"filings\"")
+  case_of([regime(0, 8, lookback: 4)], [bank])
+}
+
+// A bank that's 14,000 money-days short in each of these periods, and paid these penalties.
+fn short_bank(name: Str, recorded: Str, penalties: [(Text, Text)]) -> Text {
+  filings = penalties.map(((period, penalty)) => {
+    """
+      \{"period":"{period}","deposits":\{"demand":500000},
+      "holdings":[48000,48000,48000,48000,48000,48000,48000],
+      "paid":\{"interest":33.60,"penalty":{penalty}}}
+      """
+  })
+
+  "\{\"name\":\"{name}\",\"recorded_breaches\":[{recorded}],\"filings\":[{filings.join(",")}]}"
+}
+
+test "a recorded breach makes a repeat offense, and gets no row" with scenarios {
+  case = listing(`"2025-12-29"`, 7000)
+  expected = """
+    Harbour Bank
+
+    Period        Avg required        Avg held    Carried in*   Carried out*     Shortfall*  Finding
+    2026-01-05  100,000,000.00  104,000,000.00           0.00  28,000,000.00           0.00  compliant
+    2026-01-12  100,000,000.00  100,000,000.00           0.00           0.00           0.00  compliant
+    2026-01-19  100,000,000.00   97,000,000.00  21,000,000.00           0.00           0.00  compliant
+    2026-01-26  100,000,000.00   95,000,000.00           0.00           0.00  35,000,000.00  breach, offense 2
+
+    Period      Penalty due      Paid  Correction  Interest due       Paid  Correction
+    2026-01-05         0.00      0.00        0.00     70,000.00  70,000.00        0.00
+    2026-01-12         0.00      0.00        0.00     70,000.00  70,000.00        0.00
+    2026-01-19         0.00      0.00        0.00     67,900.00  67,900.00        0.00
+    2026-01-26     7,000.00  7,000.00        0.00     66,500.00  66,500.00        0.00
+
+    Penalties change by 0.00 and interest by 0.00. Nothing is owed on balance.
+
+    * In money-days: a balance times the days that it was held.
+
+    """
+  with_tool(() => expect_output("", case, expected))
+}
+
+test "a recorded breach counts only where the lookback reaches it" with scenarios {
+  case = listing(`"2025-12-22"`, 3500, [amendment("H-1", "2026-02-09", 1_030_000_000)])
+  expected = """
+    Harbour Bank
+
+    Period        Avg required        Avg held    Carried in*   Carried out*     Shortfall*  Finding
+    2026-01-05  103,000,000.00  104,000,000.00           0.00   7,000,000.00           0.00  compliant
+      as filed  100,000,000.00  104,000,000.00           0.00  28,000,000.00           0.00  compliant
+    2026-01-12  100,000,000.00  100,000,000.00           0.00           0.00           0.00  compliant
+    2026-01-19  100,000,000.00   97,000,000.00   7,000,000.00           0.00  14,000,000.00  new breach, offense 2
+      as filed  100,000,000.00   97,000,000.00  21,000,000.00           0.00           0.00  compliant
+    2026-01-26  100,000,000.00   95,000,000.00           0.00           0.00  35,000,000.00  breach, offense 2
+      as filed  100,000,000.00   95,000,000.00           0.00           0.00  35,000,000.00  breach, offense 1
+
+    Period      Penalty due      Paid  Correction  Interest due       Paid  Correction
+    2026-01-05         0.00      0.00        0.00     72,100.00  70,000.00    2,100.00
+    2026-01-12         0.00      0.00        0.00     70,000.00  70,000.00        0.00
+    2026-01-19     2,800.00      0.00    2,800.00     67,900.00  67,900.00        0.00
+    2026-01-26     7,000.00  3,500.00    3,500.00     66,500.00  66,500.00        0.00
+
+    Penalties change by 6,300.00 and interest by 2,100.00. The bank owes 4,200.00.
+
+    * In money-days: a balance times the days that it was held.
+
+    """
+  with_tool(() => expect_output("", case, expected))
+}
+
+test "a period that's listed twice, or also in breach on its filing, counts once" with scenarios {
+  recorded = `"2026-01-19","2026-01-12","2026-01-12"`
+  reef = short_bank("Reef Savings", recorded, [("2026-01-19", "2.80"), ("2026-01-26", "5.60")])
+  expected = """
+    Reef Savings
+
+    Period      Avg required   Avg held  Carried in*  Carried out*  Shortfall*  Finding
+    2026-01-19     50,000.00  48,000.00         0.00          0.00   14,000.00  breach, offense 2
+    2026-01-26     50,000.00  48,000.00         0.00          0.00   14,000.00  breach, offense 3
+
+    Period      Penalty due  Paid  Correction  Interest due   Paid  Correction
+    2026-01-19         2.80  2.80        0.00         33.60  33.60        0.00
+    2026-01-26         5.60  5.60        0.00         33.60  33.60        0.00
+
+    Penalties change by 0.00 and interest by 0.00. Nothing is owed on balance.
+
+    * In money-days: a balance times the days that it was held.
+
+    """
+  with_tool(() => expect_output("", case_of([regime(0, 8, lookback: 4)], [reef]), expected))
+}
+
+test "recorded breaches count across regimes, and not for another bank" with scenarios {
+  case = case_of(
+    [regime(0, 4, lookback: 0), regime(4, 4, lookback: 3)],
+    [
+      short_bank("Reef Savings", `"2026-01-26","2025-12-08","2025-12-15"`, [
+        ("2026-01-05", "2.80"),
+      ]),
+      short_bank("Lagoon Trust", "", [("2026-01-05", "1.40")]),
+    ],
+  )
+  expected = """
+    Reef Savings
+
+    Period      Avg required   Avg held  Carried in*  Carried out*  Shortfall*  Finding
+    2026-01-05     50,000.00  48,000.00         0.00          0.00   14,000.00  breach, offense 2
+
+    Period      Penalty due  Paid  Correction  Interest due   Paid  Correction
+    2026-01-05         2.80  2.80        0.00         33.60  33.60        0.00
+
+    Penalties change by 0.00 and interest by 0.00. Nothing is owed on balance.
+
+    Lagoon Trust
+
+    Period      Avg required   Avg held  Carried in*  Carried out*  Shortfall*  Finding
+    2026-01-05     50,000.00  48,000.00         0.00          0.00   14,000.00  breach, offense 1
+
+    Period      Penalty due  Paid  Correction  Interest due   Paid  Correction
+    2026-01-05         1.40  1.40        0.00         33.60  33.60        0.00
+
+    Penalties change by 0.00 and interest by 0.00. Nothing is owed on balance.
+
+    * In money-days: a balance times the days that it was held.
+
+    """
+  with_tool(() => expect_output("", case, expected))
+}
+
+fn listed_and_settled(net: Str, recorded: Str = `"2025-12-29"`) -> Text {
+  amendments = [
+    amendment("H-1", "2026-02-09", 1_030_000_000),
+    amendment("H-2", "2026-04-02", 1_010_000_000),
+  ]
+  listing(recorded, 7000, amendments, [settlement("2026-03-03", net)])
+}
+
+test "a statement follows recorded breaches, and a listed one can still be cleared" with scenarios {
+  // H-1 reveals the breach of 2026-01-19, and H-2 clears it.
+  case = listed_and_settled("-7720.65", each(`"2025-12-29"`, `"2025-12-29","2026-01-19"`))
+  expected = """
+    Harbour Bank, statement on 2026-04-12
+
+    Date        Entry            Penalty   Interest  Late interest        Net  Breaches
+                as filed            0.00       0.00           0.00       0.00
+    2026-02-09  amendment H-1  -9,800.00   2,100.00           0.00  -7,700.00  new 2026-01-19
+    2026-03-03  settlement      9,800.00  -2,100.00          20.65   7,720.65
+    2026-04-02  amendment H-2   9,800.00  -1,400.00           0.00   8,400.00  cleared 2026-01-19
+    2026-04-12  late interest       0.00       0.00          37.17      37.17
+    2026-04-12  balance         9,800.00  -1,400.00          57.82   8,457.82
+
+    The bank is owed 8,457.82.
+
+    """
+  with_tool(() => expect_output("--statement 2026-04-12", case, expected))
+}
+
+test "recorded breaches still count after an undo" with scenarios {
+  case = listed_and_settled("-7720.65")
+  expected = """
+    Harbour Bank, statement on 2026-04-12
+
+    Date        Entry           Penalty   Interest  Late interest       Net  Breaches
+                as filed           0.00       0.00           0.00      0.00
+    2026-03-03  settlement     9,800.00  -2,100.00          20.65  7,720.65
+    2026-04-02  amendment H-2      0.00     700.00           0.00    700.00
+    2026-04-12  late interest      0.00       0.00          37.17     37.17
+    2026-04-12  balance        9,800.00  -1,400.00          57.82  8,457.82
+
+    The bank is owed 8,457.82.
+
+    """
+  with_tool(() => expect_output("--statement 2026-04-12 --undo H-1", case, expected))
+}
+
+test "a settlement that leaves out recorded breaches is refused" with scenarios {
+  with_tool(() => {
+    expect run_command("", input: listed_and_settled("-2804.97"))
+      == refusal("Harbour Bank: the settlement on 2026-03-03 needs a net_to_bank of -7720.65")
+  })
+}
+
+test "a recorded breach that starts no period is refused, even with no filings" with scenarios {
+  recorded = `"2025-12-29","2025-12-23"`
+  case = each(
+    listing(recorded, 7000),
+    case_of([regime(0, 8, 4)], [short_bank("Harbour Bank", recorded, [])]),
+  )
+  with_tool(() => {
+    expect run_command("", input: case)
+      == refusal("Harbour Bank: no period starts on 2025-12-23, the date of a recorded breach")
   })
 }
