@@ -83,6 +83,20 @@ def check_statement(periods, days):
     assert not any(statement["balance"].values())
 
 
+def check_recorded_breaches(periods):
+    print(f"{periods} periods of 1 day, all on record, of which the second half are filed")
+    case = make_case(1, periods, 1, reach=periods // 2)
+    [bank] = case["banks"]
+    bank["recorded_breaches"] = [filing["period"] for filing in reversed(bank["filings"])] * 2
+    bank["filings"], bank["amendments"] = bank["filings"][periods // 2:], []
+    with open("case.json", "w") as file:
+        json.dump(case, file)
+
+    # Each lookback is full of breaches, and loses a recorded one for each filed one that it gains.
+    assert run().count(f"breach, offense {periods // 2 + 1}\n") == periods // 2
+
+
 check(banks=30, periods=2600, days=14)
 check(banks=1, periods=36500, days=1)
 check_statement(periods=2600, days=14)
+check_recorded_breaches(periods=36500)

@@ -10,7 +10,8 @@ from fractions import Fraction
 from math import floor
 from random import Random
 
-Period = namedtuple("Period", "start end days terms")
+# `lookback` has the first days of the policy's periods that this one looks back on.
+Period = namedtuple("Period", "start end days terms lookback")
 
 # By whether a period was in breach as filed, and whether it is now.
 OUTCOMES = {
@@ -44,13 +45,14 @@ def draw_policy(rng):
         terms, periods = draw_terms(rng), []
         for days in rng.choices([1, 2, 7, 14, 31], k=rng.randint(0, 6)):
             periods.append({"start": str(start), "end": str(start + timedelta(days - 1))})
-            calendar.append(Period(**periods[-1], days=days, terms=terms))
+            lookback = [earlier.start for earlier in reversed(calendar)][:terms["lookback_periods"]]
+            calendar.append(Period(**periods[-1], days=days, terms=terms, lookback=lookback))
             start += timedelta(days)
         regimes.append({"terms": terms, "periods": periods})
     return regimes, calendar
 
 
-def draw_bank(rng, name, periods):
+def draw_bank(rng, name, periods, calendar):
     # Holdings and requirements are near this many cents. A month of the most nearly fills 64 bits.
     scale = 10 ** rng.choice([1, 2, 4, 8, 12, 15, 17])
 
@@ -70,17 +72,23 @@ def draw_bank(rng, name, periods):
     ]
     amended = rng.choices(periods, k=rng.randint(0, 12)) if periods else []
     amendments = [{"id": f"{name}-{at}", **report(period)} for at, period in enumerate(amended)]
-    return {"name": name, "filings": filings, "amendments": amendments}
+    bank = {"name": name, "filings": filings, "amendments": amendments}
+    if rng.random() < 0.7:
+        bank["recorded_breaches"] = [
+            period.start for period in rng.choices(calendar, k=rng.randint(0, 2 * len(calendar)))
+        ]
+    return bank
 
 
 def nearest_cent(amount):
     return Fraction(floor(amount * 100 + Fraction(1, 2)), 100)
 
 
-def assess(periods, filings, amendments):
+def assess(periods, bank, amendments):
+    filings, recorded = bank["filings"], bank.get("recorded_breaches", [])
     reports = {report["period"]: report["deposits"] for report in filings + amendments}
-    findings, unspent = [], []
-    for now, ((start, _, days, terms), filing) in enumerate(zip(periods, filings)):
+    findings, unspent, breaches = [], [], set(recorded) - set(reports)
+    for now, ((start, _, days, terms, lookback), filing) in enumerate(zip(periods, filings)):
         average = nearest_cent(sum(reports[start][c] * r for c, r in terms["ratios"].items()))
         required, held = average * days, sum(filing["holdings"])
         shortfall, surplus = max(required - held, 0), max(held - required, 0)
@@ -101,8 +109,8 @@ def assess(periods, filings, amendments):
             "interest": nearest_cent(earned / terms["days_in_year"]),
         }
         if shortfall > 0:
-            recent = findings[max(now - terms["lookback_periods"], 0):]
-            offense = 1 + sum("breach" in earlier for earlier in recent)
+            offense = 1 + len(breaches.intersection(lookback))
+            breaches.add(start)
             rate = terms["penalty_scale"][:offense][-1]
             finding["breach"] = {
                 "shortfall": shortfall, "offense": offense, "rate": rate,
@@ -119,7 +127,7 @@ def breach_figure(finding, name):
 def expected_json(bank, periods, undone):
     filings = bank["filings"]
     kept = [amendment for amendment in bank["amendments"] if amendment["id"] not in undone]
-    histories = assess(periods, filings, []), assess(periods, filings, kept)
+    histories = assess(periods, bank, []), assess(periods, bank, kept)
     rows = [
         {"start": period.start, "end": period.end, "original": original, "revised": revised,
          "outcome": OUTCOMES["breach" in original, "breach" in revised], "paid": filing["paid"],
@@ -198,7 +206,7 @@ def check(seed):
     case, reports, undos = {"policy": policy, "banks": []}, [], []
     for name in rng.sample(["Harbour", "Reef", "Lagoon"], rng.randint(1, 3)):
         periods = calendar[rng.randint(0, 3):]
-        bank = draw_bank(rng, name, periods)
+        bank = draw_bank(rng, name, periods, calendar)
         undone = [amendment["id"] for amendment in bank["amendments"] if rng.random() < 0.3]
         case["banks"].append(bank)
         reports.append(expected_json(bank, periods, undone))

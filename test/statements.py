@@ -42,7 +42,7 @@ def less(corrections, others):
 def standing(bank, periods, amendments, day):
     """Returns each counted period's correction against its filing, and the periods in breach."""
     counted = [period for period in periods if period.end < day]
-    findings = assess(counted, bank["filings"], [a for a in amendments if a["received"] <= day])
+    findings = assess(counted, bank, [a for a in amendments if a["received"] <= day])
     corrections = [
         (filing["paid"]["penalty"] - breach_figure(finding, "penalty"),
          finding["interest"] - filing["paid"]["interest"])
@@ -128,7 +128,7 @@ def draw_case(rng):
         if rng.random() < 0.8:
             regime["terms"]["late_interest"] = rng.choice(rates + [360])
     periods = calendar[rng.randint(0, 3):]
-    bank = draw_bank(rng, "Harbour", periods)
+    bank = draw_bank(rng, "Harbour", periods, calendar)
 
     # Dates are drawn from a few near the periods' ends, so that they often coincide.
     ends = {period.start: period.end for period in periods}
