@@ -59,6 +59,8 @@ pub type Account {
     @filed.size >= (old @filed).size and identical(@filed[..(old @filed).size], (old @filed)[..])
   }
 
+  claim every method { identical(@recorded_breaches, old @recorded_breaches) }
+  claim every method except [file] { @periods_back == old @periods_back }
   claim every method { @first_paid[..(old @first_paid).size] == old @first_paid }
   claim every method except [settle, settle_on] { @paid[..(old @paid).size] == old @paid }
 
@@ -130,6 +132,7 @@ pub Refusal is Shown {
 pub fn Account.new() -> Account {
   claim result.filed.is_empty()
   claim every id: Text { not result.has_amendment(id) }
+  claim result.recorded_breaches.is_empty()
 
   Account {
     recorded_breaches: Set(),
@@ -146,6 +149,13 @@ pub fn Account.new() -> Account {
 // Opens an account for a bank with breaches on record, given by their periods' first days, in any
 // order. They can't be added later, since that would change statements that were already settled.
 pub fn Account.with_recorded_breaches(policy: Policy, starts: [Date]) -> Account fails Refusal {
+  claim never panics
+  claim succeeds == starts.all(start => policy.period_starting(start) is not none)
+  claim if succeeds {
+    identical(result, Account { ..Account(), recorded_breaches: result.recorded_breaches })
+      and every start: Date { result.recorded_breaches.has(start) == starts.has(start) }
+  }
+
   for start in starts {
     if policy.period_starting(start) is none { fail :breach_not_in_calendar(start) }
   }
@@ -169,6 +179,8 @@ pub fn Account.file(edit self, policy: Policy, filing: Filing) fails Refusal {
       and identical(@filed, old @filed + [added])
       and is_as_filed(added, policy, filing)
   }
+
+  claim if (old self).looks_back_by(policy) { @looks_back_by(policy) }
 
   scheduled = policy.period_starting(filing.period) else fail :not_in_calendar(filing.period)
   period = scheduled.period
@@ -200,10 +212,24 @@ pub fn Account.file(edit self, policy: Policy, filing: Filing) fails Refusal {
 // any other is filed before a lookback reaches it. Then its finding decides, and so it counts only
 // once, and stops counting if it's cleared.
 fn count_back(policy: Policy, first: Scheduled, breaches: Set<Date>) -> List<Int> fails Refusal {
-  breaches.keys().filter(start => start < first.period.start).map(start => {
-    earlier = policy.period_starting(start) else fail Refusal.breach_not_in_calendar(start)
-    first.number - earlier.number
-  })
+  proved require identical(policy.period_starting(first.period.start), some(first))
+
+  claim succeeds == can_look_back(policy, first.period.start, breaches)
+  claim if succeeds {
+    are_periods_back(result, policy, first.period.start, breaches.keys())
+  }
+
+  starts = breaches.keys()
+  var periods = List<Int>()
+  for at, start in starts {
+    invariant are_periods_back(periods, policy, first.period.start, starts[..at])
+
+    if start >= first.period.start { continue }
+    earlier = policy.period_starting(start) else fail :breach_not_in_calendar(start)
+    periods.push(first.number - earlier.number)
+  }
+
+  periods
 }
 
 // Of a period's amendments, the latest that hasn't been undone is in effect.

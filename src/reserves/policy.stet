@@ -44,6 +44,7 @@ internal data Scheduled { number: Size, period: Period, terms: Frozen<Terms> }
 
 pub type Policy { calendar: Map<Date, Scheduled> }
   claim every start, scheduled in @calendar { scheduled.period.start == start }
+  claim is_numbered(@calendar)
 
 pub data BrokenCalendar { previous_end: Date, start: Date }
 
@@ -73,6 +74,7 @@ pub fn Policy.new(regimes: [Regime]) -> Policy fails BrokenCalendar {
   var calendar = Map<Date, Scheduled>(), last_end: Date? = none
   for done, regime in regimes {
     invariant has_reached(calendar, last_end, periods_of(regimes[..done]))
+    invariant is_numbered(calendar) and ends_with_last_number(calendar, last_end)
     invariant every earlier in regimes[..done] {
       schedules(calendar, earlier.periods, earlier.terms)
     }
@@ -80,6 +82,7 @@ pub fn Policy.new(regimes: [Regime]) -> Policy fails BrokenCalendar {
     terms = Frozen.of(regime.terms)
     for at, period in regime.periods {
       invariant has_reached(calendar, last_end, periods_of(regimes[..done]) + regime.periods[..at])
+      invariant is_numbered(calendar) and ends_with_last_number(calendar, last_end)
       invariant every earlier in regimes[..done] {
         schedules(calendar, earlier.periods, earlier.terms)
       }

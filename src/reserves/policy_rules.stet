@@ -32,6 +32,30 @@ spec fn has_reached(calendar: Map<Date, Scheduled>, last_end: Date?, periods: [P
     }
 }
 
+// Each period's number is one more than that of the period before it.
+spec fn is_numbered(calendar: Map<Date, Scheduled>) -> Bool {
+  every _, later in calendar {
+    every _, earlier in calendar {
+      if later.period.follows(earlier.period) { later.number == earlier.number + 1 }
+    }
+  }
+}
+
+spec fn ends_with_last_number(calendar: Map<Date, Scheduled>, last_end: Date?) -> Bool {
+  every _, scheduled in calendar {
+    last_end is some(end)
+      and time.epoch_day(scheduled.period.start) <= time.epoch_day(end)
+      and time.epoch_day(scheduled.period.end) <= time.epoch_day(end)
+      and (time.epoch_day(scheduled.period.end) < time.epoch_day(end)
+        or scheduled.number == calendar.size - 1)
+  }
+}
+
+// How many of the policy's periods one is after another, given their first days.
+pub spec fn Policy.periods_between(self, earlier: Date, later: Date) -> Int {
+  (@calendar.get(later)?.number else 0) - (@calendar.get(earlier)?.number else 0)
+}
+
 pub spec fn Terms.has_same_categories(self, deposits: Deposits) -> Bool {
   (every category, _ in deposits { @ratios.has(category) })
     and every category, _ in @ratios { deposits.has(category) }
