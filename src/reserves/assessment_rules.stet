@@ -125,3 +125,78 @@ proof fn findings_are_kept(history: [Position], count: Size, later: Size) {
 
   if later > 0 { findings_are_kept(history, min(count, later - 1), later - 1) }
 }
+
+pub spec fn Position.differs_only_in_priors(self, other: Position) -> Bool {
+  identical(self, Position { ..other, prior_breaches: @prior_breaches })
+}
+
+// Only a breach's offense number, rate and penalty may differ.
+pub spec fn Finding.differs_only_in_offense(self, other: Finding) -> Bool {
+  self == Finding { ..other, breach: @breach } and @breach?.shortfall == other.breach?.shortfall
+}
+
+// The breaches from before the first filing that a period reaches change only its own offense.
+pub proof fn priors_change_only_offenses(one: [Position], other: [Position], at: Size) {
+  require one.size == other.size, at < one.size
+  require every each in 0..one.size { one[each].differs_only_in_priors(other[each]) }
+  require assess(one) returns _, assess(other) returns _
+
+  claim assess(one)[at].differs_only_in_offense(assess(other)[at])
+  claim if one[at].prior_breaches == other[at].prior_breaches {
+    assess(one)[at] == assess(other)[at]
+  }
+
+  findings_differ_only_in_offenses(one, other)
+  if one[at].prior_breaches == other[at].prior_breaches {
+    fair_offenses_agree(one[at], assess(one)[..at + 1], assess(other)[..at + 1], at)
+  }
+}
+
+spec fn differ_only_in_offenses(ones: [Finding], others: [Finding]) -> Bool {
+  ones.size == others.size
+    and every at in 0..ones.size { ones[at].differs_only_in_offense(others[at]) }
+}
+
+proof fn fair_offenses_agree(position: Position, ones: [Finding], others: [Finding], at: Size) {
+  require differ_only_in_offenses(ones, others), at < ones.size
+  require is_fair(ones[at], position, ones[..at]), is_fair(others[at], position, others[..at])
+
+  claim ones[at] == others[at]
+
+  from = max(at - position.terms.lookback_periods, 0)
+  prove ones[..at][from..].map(finding => finding.breach is not none)
+    == others[..at][from..].map(finding => finding.breach is not none)
+  prove ones[..at][from..].count(finding => finding.breach is not none)
+    == others[..at][from..].count(finding => finding.breach is not none)
+}
+
+proof fn findings_differ_only_in_offenses(one: [Position], other: [Position]) {
+  require one.size == other.size
+  require every at in 0..one.size { one[at].differs_only_in_priors(other[at]) }
+  require assess(one) returns _, assess(other) returns _
+
+  claim differ_only_in_offenses(assess(one), assess(other))
+
+  prove every at in 0..one.size { assess(one)[at].draws == assess(other)[at].draws } by {
+    runs_draw_alike(one, other, at + 1)
+    findings_are_kept(one, at + 1, one.size)
+    findings_are_kept(other, at + 1, other.size)
+  }
+}
+
+proof fn runs_draw_alike(one: [Position], other: [Position], count: Size) {
+  require count <= one.size, count <= other.size
+  require every at in 0..count { one[at].differs_only_in_priors(other[at]) }
+  require assess.given(one).reaches(count), assess.given(other).reaches(count)
+
+  claim identical(
+    assess.given(one).after(count).carryover,
+    assess.given(other).after(count).carryover,
+  )
+  claim identical(
+    assess.given(one).after(count).findings.last()?.draws,
+    assess.given(other).after(count).findings.last()?.draws,
+  )
+
+  if count > 0 { runs_draw_alike(one, other, count - 1) }
+}

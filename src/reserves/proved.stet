@@ -238,3 +238,77 @@ spec fn Call.comes_after(self, date: Date, bank: Account) -> Bool {
 fn printed_on(bank: Account, date: Date) -> Statement? {
   bank.statement(date) catch _ { none }
 }
+
+// Whatever two lists of recorded breaches hold, the same calls are accepted, and a period's
+// findings differ only in their offense. They don't differ at all unless the lists do, on a period
+// before the first filing that its lookback reaches. Dated settlements are left out, since their
+// amounts differ.
+pub fn recorded_breaches_change_only_offenses(
+  policy: Policy,
+  listed: [Date],
+  others: [Date],
+  calls: [Call],
+  at: Size,
+) -> ProofOnly<Bool> {
+  proved require every call in calls { call.keeps_to(policy) }
+
+  claim result
+
+  var one = Account.with_recorded_breaches(policy, listed) catch _ { return proof_only(true) }
+  var other = Account.with_recorded_breaches(policy, others) catch _ { return proof_only(true) }
+  for call in calls {
+    invariant one.differs_only_in_recorded(other)
+    invariant one.can_look_back_by(policy) and other.can_look_back_by(policy)
+    invariant every start: Date {
+      one.has_recorded(start) == listed.has(start)
+        and other.has_recorded(start) == others.has(start)
+    }
+
+    if not make_with_both_lists(call, edit one, edit other, policy) { return proof_only(false) }
+  }
+
+  ones = one.reassess()
+  periods = other.reassess()
+  if at >= ones.size { return proof_only(true) }
+
+  proof account.only_offenses_differ(one, other, policy, at)
+  spec agree = every start: Date {
+    if one.looks_back_on(start, at, policy) { listed.has(start) == others.has(start) }
+  }
+
+  proof_only(
+    ones[at].original.differs_only_in_offense(periods[at].original)
+      and ones[at].revised.differs_only_in_offense(periods[at].revised)
+      and (not agree
+        or (ones[at].original == periods[at].original and ones[at].revised == periods[at].revised))
+  )
+}
+
+spec fn Call.keeps_to(self, policy: Policy) -> Bool {
+  match self {
+    :file(given, _) => identical(given, policy)
+    :amend(_) | :undo(_) | :settle => true
+    :settle_on(_) => false
+  }
+}
+
+// Returns true if both accounts accept the call, or both refuse it.
+fn make_with_both_lists(
+  call: Call,
+  edit one: Account,
+  edit other: Account,
+  policy: Policy,
+) -> Bool {
+  proved require call.keeps_to(policy), one.differs_only_in_recorded(other)
+  proved require one.can_look_back_by(policy), other.can_look_back_by(policy)
+
+  claim result
+  claim one.differs_only_in_recorded(other)
+  claim one.can_look_back_by(policy) and other.can_look_back_by(policy)
+  claim every start: Date {
+    one.has_recorded(start) == (old one).has_recorded(start)
+      and other.has_recorded(start) == (old other).has_recorded(start)
+  }
+
+  call.make(edit one) == call.make(edit other)
+}
