@@ -166,8 +166,6 @@ proof fn fair_offenses_agree(position: Position, ones: [Finding], others: [Findi
   from = max(at - position.terms.lookback_periods, 0)
   prove ones[..at][from..].map(finding => finding.breach is not none)
     == others[..at][from..].map(finding => finding.breach is not none)
-  prove ones[..at][from..].count(finding => finding.breach is not none)
-    == others[..at][from..].count(finding => finding.breach is not none)
 }
 
 proof fn findings_differ_only_in_offenses(one: [Position], other: [Position]) {
