@@ -37,6 +37,14 @@ first day, the average `deposits` as first reported, the `holdings` for every da
 and penalty `paid`. A `penalty` that's left out counts as 0. **Enter an overdrawn day as 0,** since
 an overdraft is a loan that's charged elsewhere.
 
+A bank's `recorded_breaches` are its entries in the register: a list of periods' first days, in any
+order, such as `["2025-12-29", "2025-12-08"]`. Each has to start a period in the policy, so extend
+the policy back to the oldest. One from before the bank's first filing gets no row, but counts in
+the offense number of each period whose lookback reaches it, as filed and as revised. **A period
+that the bank has filed counts by its own finding, listed or not.** So it never counts twice, and
+doesn't count while it's compliant, as when an amendment has cleared it. If the list changes what a
+settlement should have paid, the case is refused, as for any wrong amount.
+
 Each of a bank's `amendments` replaces one period's whole report, and the last one that's listed for
 a period wins. It may have a `received` date, after its period's last day. Down the list, those
 dates never fall.
@@ -47,6 +55,10 @@ paid. That has to be exactly the statement's balance on that date, or the case i
 right amount. The report adds settled penalties and interest to the paid figures, and never shows
 late interest. A bank with an undated amendment can have no settlement or statement, so update its
 `paid` by hand.
+
+**File every period that has ended before you record a settlement.** A filing has no date, so it
+counts from the day after its period ends. If it's added later and changes what the settlement should
+have paid, the case is refused.
 
 Surpluses and shortfalls are in *money-days*: being 2,000 short on average for 7 days is 14,000.
 [NOTES.md](NOTES.md) has the choices that were made where the brief is silent.
@@ -122,6 +134,10 @@ records that the corrections were paid, with no date or late interest, and rules
 calls. A period keeps the terms that it was filed with, so to correct those, file it in a new
 Account.
 
+For a bank with recorded breaches, start from `Account.with_recorded_breaches(policy, starts)` in
+place of `Account()`. The policy that you give with its first filing has to have the earlier ones'
+periods too. The list can't be changed afterward, except in a new Account.
+
 ## What's proved
 These hold for every policy and history, from the values that the library is given to those that it
 returns:
@@ -133,18 +149,26 @@ returns:
   period's ratios. It changes no other requirement, no holding and no payment, and no figure at all
   of an earlier period.
 - **Refusals.** A filing is accepted exactly when it's for the bank's next period (or any in the
-  calendar, at first), with a holding for each day and just the categories that have ratios. An
-  amendment needs a filed period, those categories and a free id. An id is in use only from its
-  amendment until its undo. The period's requirement and holdings also have to fit in 64-bit cents.
-  A `received` date has to be after its period, and not before an earlier amendment's. Nothing is
-  added that would count on the date of a recorded settlement. A refused call changes nothing.
+  calendar, at first), with a holding for each day and just the categories that have ratios. A first
+  filing's policy also needs the period of each earlier recorded breach. An amendment needs a filed
+  period, those categories and a free id. An id is in use only from its amendment until its undo.
+  The period's requirement and holdings also have to fit in 64-bit cents. A `received` date has to
+  be after its period, and not before an earlier amendment's. Nothing is added that would count on
+  the date of a recorded settlement. A refused call changes nothing.
 - **Carryover.** A period carries out its surplus, up to its limit. That's used once, only after it
   was earned, and within its allowed periods. A surplus is drawn on only when none is left that
   lapses sooner, or is older and lapses with it.
 - **Breaches.** A bank that held enough is never in breach, and nor is one that still has surplus it
   could use. The surplus carried in and the shortfall make up exactly what wasn't held. An offense's
-  number and rate come from the breaches in the same, corrected, history and within the lookback.
-  Penalties and interest are the exact amounts, rounded to the nearest cent.
+  number and rate come from the breaches in the same, corrected, history and within the lookback,
+  with the recorded ones below. Penalties and interest are the exact amounts, rounded to the nearest
+  cent.
+- **Recorded breaches.** A list is accepted exactly when each date starts a period, and no call
+  changes it. The rest is for an account that's opened and filed under one policy. As filed and as
+  revised, an offense counts each listed period before the first filing that its lookback reaches,
+  once, and no other entry. With any other list, the same filings, amendments and undos are accepted,
+  and findings differ only in offense numbers, rates and penalties. A period's findings don't differ
+  at all unless the lists do on a period that it counts in that way.
 - **Undo.** After any number of accepted filings, settlements and other amendments or undos, undoing
   an amendment gives the findings that they would have given without it. If nothing was settled in
   between, the whole account is the same, and so are its statements. An undo only removes the
@@ -163,24 +187,28 @@ returns:
   and its amount is the balance on its date, whose figures have to fit in 64-bit cents. It pays each
   counted period's open correction, and nothing for any other. Right after it, every balance on its
   date is zero.
-- **No panics** in making a policy, or in `file`, `amend`, `undo`, `settle`, `reassess` or `totals`.
-  That doesn't cover running out of memory.
+- **No panics** in making a policy, or in `with_recorded_breaches`, `file`, `amend`, `undo`, `settle`,
+  `reassess` or `totals`. That doesn't cover running out of memory.
 
 The claims are at the top of their functions, and those that span several calls are in
-[proved.stet](src/reserves/proved.stet) and [ledger_rules.stet](src/reserves/ledger_rules.stet).
-The proofs stop at the library: none is about the command.
+[proved.stet](src/reserves/proved.stet), [ledger_rules.stet](src/reserves/ledger_rules.stet) and
+[recorded_rules.stet](src/reserves/recorded_rules.stet). The proofs stop at the library: none is about
+the command.
 
 ## What's only tested
 - The order of a statement's dated lines, and the breaches that an amendment's line lists.
 - That a dated bank's statement is refused only for a figure that's too large, and that `statement`
   and `settle_on` don't panic.
+- That a case gives each bank only its own recorded breaches, and how the library counts them if its
+  filings come with different policies.
 - Reading a case, finding the bank that `--undo` means, and the reports and statements. Every figure
   that they print is compared with a separate model, on generated cases with amounts up to near the
   limit.
 - The exit codes, and which reason a refusal gives and its wording, by examples.
 - Size: a script checks the answers for 30 banks with a century of two-week periods, and for one
   with a century of daily periods. Those have been measured at about 1 and 3 seconds, but no test
-  limits the time. At worst, it grows with the square of one bank's periods and amendments.
+  limits the time. At worst, it grows with the square of one bank's periods and amendments. It
+  also checks a century of daily periods that are all recorded breaches, measured at under a second.
 - Each settlement, and each amendment on a statement, takes one more reassessment of its bank. The
   script checks a statement of a century of two-week periods, with 1,300 amendments and 111
   settlements, in about 2 seconds. One of 36,500 daily periods with a 30-day lookback, 18,250
