@@ -139,8 +139,8 @@ place of `Account()`. The policy that you give with its first filing has to have
 periods too. The list can't be changed afterward, except in a new Account.
 
 ## What's proved
-These hold for every policy and history, from the values that the library is given to those that it
-returns:
+The proofs cover the library, for every policy and history. None is about the command. They take the
+history as it's given, so a surplus from before a bank's first filing doesn't count.
 - **The calendar.** A policy is accepted exactly when each period starts the day after the one
   before it ends. Each period then has its own regime's terms.
 - **Filings.** A period's requirement is its deposits times their ratios, rounded once to the cent,
@@ -148,27 +148,29 @@ returns:
 - **Amendments.** An accepted amendment sets its period's requirement from its own deposits, by that
   period's ratios. It changes no other requirement, no holding and no payment, and no figure at all
   of an earlier period.
-- **Refusals.** A filing is accepted exactly when it's for the bank's next period (or any in the
-  calendar, at first), with a holding for each day and just the categories that have ratios. A first
-  filing's policy also needs the period of each earlier recorded breach. An amendment needs a filed
-  period, those categories and a free id. An id is in use only from its amendment until its undo.
-  The period's requirement and holdings also have to fit in 64-bit cents. A `received` date has to
-  be after its period, and not before an earlier amendment's. Nothing is added that would count on
-  the date of a recorded settlement. A refused call changes nothing.
+- **Which filings are accepted.** Just those for the bank's next period, with a holding for each day
+  and exactly the categories that have ratios. The first may be for any period, if its policy also
+  has each earlier recorded breach.
+- **Which amendments are accepted.** Just those for a filed period, with the same categories and an
+  id that isn't in use. An undo frees the id. A `received` date has to be after the period, and not
+  before an earlier amendment's.
+- **Other refusals.** A filing or an amendment is also refused if its requirement or holdings don't
+  fit in 64-bit cents, or if it would count on the date of a settlement that's already recorded. A
+  refused call changes nothing.
 - **Carryover.** A period carries out its surplus, up to its limit. That's used once, only after it
-  was earned, and within its allowed periods. A surplus is drawn on only when none is left that
-  lapses sooner, or is older and lapses with it.
-- **Breaches.** A bank that held enough is never in breach, and nor is one that still has surplus it
-  could use. The surplus carried in and the shortfall make up exactly what wasn't held. An offense's
-  number and rate come from the breaches in the same, corrected, history and within the lookback,
-  with the recorded ones below. Penalties and interest are the exact amounts, rounded to the nearest
-  cent.
+  was earned, and within its allowed periods. The surplus that lapses soonest is spent first, and in
+  a tie, the oldest.
+- **Breaches.** A bank that held enough is never in breach. One that didn't is in breach only if it's
+  still short after spending all the surplus that it can use. The surplus carried in and the
+  shortfall make up exactly what wasn't held. Penalties and interest are the exact amounts, rounded
+  to the nearest cent.
+- **Repeat offenses.** An offense's number and rate come from the breaches within its lookback, each
+  counted once. A filed period counts by its own finding, so a cleared breach stops counting. A
+  period before the first filing counts if it's a recorded breach, both as filed and as revised.\*
 - **Recorded breaches.** A list is accepted exactly when each date starts a period, and no call
-  changes it. The rest is for an account that's opened and filed under one policy. As filed and as
-  revised, an offense counts each listed period before the first filing that its lookback reaches,
-  once, and no other entry. With any other list, the same filings, amendments and undos are accepted,
-  and findings differ only in offense numbers, rates and penalties. A period's findings don't differ
-  at all unless the lists do on a period that it counts in that way.
+  changes it. In an account with no dated settlement, the list affects only offense numbers, rates
+  and penalties, and only where a lookback reaches an entry from before the first filing. It doesn't
+  change which filings, amendments and undos are accepted.\*
 - **Undo.** After any number of accepted filings, settlements and other amendments or undos, undoing
   an amendment gives the findings that they would have given without it. If nothing was settled in
   between, the whole account is the same, and so are its statements. An undo only removes the
@@ -178,11 +180,13 @@ returns:
   settled corrections and its open one add up to what's due. Right after `settle`, every correction
   is zero. An outcome says whether the period was in breach as first filed, and whether it is now.
 - **Statements.** One counts just the periods, amendments and settlements that its date allows, and
-  is refused if any amendment or settlement is undated. Each line has the figures that are described
-  above, with late interest to the cent, and it adds up across and down. On a date when all the
-  amendments and settlements count, its penalty and interest balances are the counted periods' open
-  corrections in `reassess`. A filing, dated amendment, undo or dated settlement that doesn't count
-  on its date leaves it exactly as it was.
+  is refused if any amendment or settlement is undated. It adds up across and down. Each
+  settlement's line shows what it paid, and late interest follows the rule above, to the cent. On a
+  date when all the amendments and settlements count, its penalty and interest balances are the
+  counted periods' open corrections in `reassess`. Its balances on earlier dates, and which
+  amendment cost what, are only tested.
+- **Reprinting.** A statement stays exactly as it was if you add a filing, dated amendment or dated
+  settlement that doesn't count on its date, or undo an amendment that was received after it.
 - **Dated settlements.** One is accepted exactly when nothing is undated, it's later than the last,
   and its amount is the balance on its date, whose figures have to fit in 64-bit cents. It pays each
   counted period's open correction, and nothing for any other. Right after it, every balance on its
@@ -190,17 +194,21 @@ returns:
 - **No panics** in making a policy, or in `with_recorded_breaches`, `file`, `amend`, `undo`, `settle`,
   `reassess` or `totals`. That doesn't cover running out of memory.
 
+\* How recorded breaches count, and what they affect, is proved for an account that's opened and filed
+with the same `Policy`. That may have several regimes.
+
 The claims are at the top of their functions, and those that span several calls are in
 [proved.stet](src/reserves/proved.stet), [ledger_rules.stet](src/reserves/ledger_rules.stet) and
-[recorded_rules.stet](src/reserves/recorded_rules.stet). The proofs stop at the library: none is about
-the command.
+[recorded_rules.stet](src/reserves/recorded_rules.stet).
 
 ## What's only tested
+- That a statement's "as filed" line and each amendment's line have the right amounts, and that its
+  balances are right on a date before the latest amendment or settlement.
 - The order of a statement's dated lines, and the breaches that an amendment's line lists.
-- That a dated bank's statement is refused only for a figure that's too large, and that `statement`
-  and `settle_on` don't panic.
-- That a case gives each bank only its own recorded breaches, and how the library counts them if its
-  filings come with different policies.
+- That a new account allows statements and dated settlements, that a statement with nothing undated
+  is refused only for a figure that's too large, and that `statement` and `settle_on` don't panic.
+- That a case gives each bank only its own recorded breaches, that they affect nothing more in an
+  account with dated settlements, and how they count if its filings come with different policies.
 - Reading a case, finding the bank that `--undo` means, and the reports and statements. Every figure
   that they print is compared with a separate model, on generated cases with amounts up to near the
   limit.
