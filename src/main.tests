@@ -176,8 +176,9 @@ fn amendment(id: Str, received: Str, demand: Int) -> Text {
 
 fn settlement(date: Str, net: Str) -> Text { "\{\"date\":\"{date}\",\"net_to_bank\":{net}}" }
 
-fn expect_output(arguments: Str, case: Str, stdout: Str) {
-  expect run_command(arguments, input: case) == CommandResult { stdout }
+fn expect_output(arguments: Str, case: Str, stdout: Str, warnings: [Text] = []) {
+  stderr = warnings.map(warning => "reserves: warning: {warning}\n").join("")
+  expect run_command(arguments, input: case) == CommandResult { stdout, stderr }
 }
 
 test "a statement shows what an amendment cost, and late interest" with scenarios {
@@ -358,7 +359,8 @@ test "each bank has a statement, and each period its own late interest" with sce
     The bank is owed 10.03.
 
     """
-  with_tool(() => expect_output("--statement 2026-02-05", case, expected))
+  warning = "Lagoon Trust: period 2026-01-12 has ended and isn't filed"
+  with_tool(() => expect_output("--statement 2026-02-05", case, expected, [warning]))
 }
 
 test "a wrong settlement, or a date that breaks a rule, is refused" with scenarios {
@@ -635,4 +637,29 @@ test "a recorded breach that starts no period is refused, even with no filings" 
     expect run_command("", input: case)
       == refusal("Harbour Bank: no period starts on 2025-12-23, the date of a recorded breach")
   })
+}
+
+// Keeps only these of the first bank's filings.
+fn with_filings(case: Str, kept: [Int]) -> Text {
+  parsed = json.parse(case)
+  filings = parsed.at("banks").item(0).at("filings")
+  parsed.json().replace(filings.json(), "[{kept.map(at => "{filings.item(at).json()}").join(",")}]")
+}
+
+test "a statement warns of a period that has ended and isn't filed" with scenarios {
+  case = with_filings(harbour([amendment("H-1", "2026-02-09", 1_030_000_000)]), [0, 1, 2])
+  expected = """
+    Harbour Bank, statement on 2026-04-12
+
+    Date        Entry            Penalty  Interest  Late interest     Net  Breaches
+                as filed            0.00      0.00           0.00    0.00
+    2026-02-09  amendment H-1  -1,400.00  2,100.00           0.00  700.00  new 2026-01-19
+    2026-04-12  late interest       0.00      0.00           8.33    8.33
+    2026-04-12  balance        -1,400.00  2,100.00           8.33  708.33
+
+    The bank is owed 708.33.
+
+    """
+  warning = "Harbour Bank: period 2026-01-26 has ended and isn't filed"
+  with_tool(() => expect_output("--statement 2026-04-12", case, expected, [warning]))
 }
