@@ -194,9 +194,13 @@ def encode(case):
     return json.dumps(case, default=marked).replace('"<', "").replace('>"', "")
 
 
-def run(case, *arguments):
+def run(case, warnings, *arguments):
+    """Returns the output of a run that has to succeed, with just these warnings."""
     command = [os.environ["PROGRAM"], *arguments]
-    return subprocess.check_output(command, input=encode(case), text=True)
+    result = subprocess.run(command, input=encode(case), capture_output=True, text=True)
+    expected = "".join(f"reserves: warning: {warning}\n" for warning in warnings)
+    assert (result.returncode, result.stderr) == (0, expected), (arguments, result.stderr, expected)
+    return result.stdout
 
 
 def check(seed):
@@ -213,10 +217,11 @@ def check(seed):
         undos += [f"--undo={amendment_id}" for amendment_id in undone]
     rng.shuffle(undos)
 
-    printed = json.loads(run(case, "--json", *undos), parse_float=Fraction)
+    printed = json.loads(run(case, [], "--json", *undos), parse_float=Fraction)
     assert printed == {"banks": reports}, f"seed {seed}: the JSON differs"
 
-    *lines, _footnote = [" ".join(line.split()) for line in run(case, *undos).splitlines() if line]
+    text = run(case, [], *undos)
+    *lines, _footnote = [" ".join(line.split()) for line in text.splitlines() if line]
     expected = [line for report in reports for line in expected_lines(report)]
     assert lines == expected, f"seed {seed}: the text differs"
     return [row["outcome"] for report in reports for row in report["periods"]]

@@ -1,7 +1,7 @@
 #!/usr/bin/env python3
 """Runs the built program, $PROGRAM, on generated cases with dates, settlements and undos, and checks
-every figure in its statements. The answers are worked out here in exact fractions, from README.md's
-words and the findings of reports.py."""
+every figure and warning of its statements. The answers are worked out here in exact fractions, from
+README.md's words and the findings of reports.py."""
 import json
 import os
 import subprocess
@@ -109,6 +109,16 @@ def expected_lines(statement, day):
     yield who_owes(statement["balance"]["net_to_bank"])
 
 
+def statement_warnings(bank, calendar, day):
+    filed = [filing["period"] for filing in bank["filings"]]
+    later_periods = [period for period in calendar if all(period.start > start for start in filed)]
+    missing = [period for period in later_periods if period.end < day]
+    seen["several missing"] += len(missing) > 1
+    seen["nothing filed"] += bool(missing and not filed)
+    seen["unfiled on its last day"] += any(period.end == day for period in later_periods[:1])
+    return [f"{bank['name']}: period {p.start} has ended and isn't filed" for p in missing[:1]]
+
+
 def fits(lines):
     return all(-2**63 <= line[column] * 100 < 2**63 for line in lines for column in COLUMNS)
 
@@ -120,20 +130,21 @@ def expect_refusal(case, arguments, message):
 
 
 def draw_case(rng):
-    """Returns a case with one bank, its periods, what its settlements paid, and dates to try."""
+    """Returns a case with one bank, the policy's periods and the bank's, what its settlements paid,
+    and dates to try."""
     policy, calendar = draw_policy(rng)
     for regime in policy:
         # Half a percent a day often gives half a cent.
         rates = [Fraction(rng.randint(0, 10**7), 10**8), Fraction(regime["terms"]["days_in_year"], 200)]
         if rng.random() < 0.8:
             regime["terms"]["late_interest"] = rng.choice(rates + [360])
-    periods = calendar[rng.randint(0, 3):]
+    periods = calendar[rng.randint(0, 3):rng.choice([None, None, None, None, -1, -2])]
     bank = draw_bank(rng, "Harbour", periods, calendar)
 
     # Dates are drawn from a few near the periods' ends, so that they often coincide.
     ends = {period.start: period.end for period in periods}
     last = later(max(ends.values(), default="2026-01-01"), rng.choice([1, 50, 2500]))
-    near = [later(end, rng.randint(0, 1)) for end in ends.values()]
+    near = [later(period.end, rng.randint(0, 1)) for period in periods + calendar[-2:]]
     dates = sorted({*rng.sample(near, min(len(near), 5)), last})
     for amendment in bank["amendments"]:
         amendment["received"] = rng.choice([d for d in dates if d > ends[amendment["period"]]])
@@ -157,12 +168,12 @@ def draw_case(rng):
         expect_refusal(case, [], f"Harbour: the settlement on {day} needs a net_to_bank of {right}")
         bank["settlements"][-1]["net_to_bank"] = net
         settlements.append(settled)
-    return case, periods, settlements, dates + [later(last, 30)]
+    return case, calendar, periods, settlements, dates + [later(last, 30)]
 
 
 def check(seed):
     rng = Random(seed)
-    case, periods, settlements, dates = draw_case(rng)
+    case, calendar, periods, settlements, dates = draw_case(rng)
     [bank] = case["banks"]
     share = rng.choice([0, 0.3])
     undone = [amendment["id"] for amendment in bank["amendments"] if rng.random() < share]
@@ -177,9 +188,11 @@ def check(seed):
             expect_refusal(case, arguments, message)
             continue
 
-        printed = json.loads(run(case, "--json", *arguments), parse_float=Fraction)
+        warnings = statement_warnings(bank, calendar, day)
+        printed = json.loads(run(case, warnings, "--json", *arguments), parse_float=Fraction)
         assert printed == {"date": day, "banks": [statement]}, f"seed {seed}: the JSON differs"
-        lines = [" ".join(line.split()) for line in run(case, *arguments).splitlines() if line]
+        text = run(case, warnings, *arguments)
+        lines = [" ".join(line.split()) for line in text.splitlines() if line]
         assert lines == list(expected_lines(statement, day)), f"seed {seed}: the text differs"
         if not undone and any(settled.date == day for settled in settlements):
             seen["settled that day"] += 1
@@ -192,11 +205,11 @@ def check(seed):
             filing["paid"]["penalty"] -= penalty
             filing["paid"]["interest"] += interest
     report = expected_json({**bank, "filings": filings}, periods, undone)
-    printed = json.loads(run(case, "--json", *undos), parse_float=Fraction)
+    printed = json.loads(run(case, [], "--json", *undos), parse_float=Fraction)
     assert printed == {"banks": [report]}, f"seed {seed}: the report differs"
 
 
-for seed in range(300):
+for seed in range(450):
     check(seed)
 print(seen)
-assert len(+seen) == 5, "some kind of case wasn't drawn"
+assert len(+seen) == 8, "some kind of case wasn't drawn"
