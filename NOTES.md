@@ -33,6 +33,9 @@
     interest on reserves. No period counts twice.
 11. A recorded breach changes no figure of its own period or an earlier one, of a period whose
     lookback doesn't reach it, or of another bank.
+12. A warning appears exactly when its rule in README.md says so, and changes no figure or exit
+    code. A run that succeeds writes nothing else on standard error, and a refused one prints only
+    its refusal.
 
 ## Other rules
 ### Findings
@@ -70,6 +73,10 @@
   paid for is undone, the opposite correction is due.
 - A statement compares an amendment with those before it. In text, each breach has its own word, as
   in "new 2026-01-19, new 2026-01-26".
+
+### Warnings
+- They're written before the report, so they still appear if it's cut short or can't be written.
+- In the library, a missing filing is looked for in the policy that's given to `statement_warnings`.
 
 ### What's refused
 - A negative balance or rate. An overdrawn day is entered as 0, since an overdraft is a loan that's

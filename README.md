@@ -84,6 +84,15 @@ once to the cent, with a half going away from zero.
 Settlements are checked and paid before any `--undo`, and stay as they were. An undone amendment
 loses its line, and everything else is worked out without it.
 
+### Warnings
+A figure is only as good as the records behind it. Where those look incomplete, the command writes a
+line on standard error that begins `reserves: warning: BANK: `, with or without `--json`. The output
+is the same, and the exit code stays 0. A refused run prints only its refusal.
+
+1. **`period DATE has ended and isn't filed`** comes once with a statement, if the policy's next
+   period after the bank's last filing ended before the statement's date. For a bank with no
+   filings, that's the policy's first period. A missing filing can reverse who owes whom.
+
 ## The library
 Add it to your program with `stet add DIR/src/reserves island/reserves`, where DIR is this folder.
 
@@ -133,6 +142,8 @@ counts on a settlement's date before you record it, since they're refused afterw
 records that the corrections were paid, with no date or late interest, and rules out both of those
 calls. A period keeps the terms that it was filed with, so to correct those, file it in a new
 Account.
+
+`statement_warnings(policy, date)` gives the warnings that the command prints with a statement.
 
 For a bank with recorded breaches, start from `Account.with_recorded_breaches(policy, starts)` in
 place of `Account()`. The policy that you give with its first filing has to have the earlier ones'

@@ -2,7 +2,7 @@
 import json { Json }
 import time { Date }
 import ./reserves/reserves {
-  Account, Amendment, Filing, Policy, Refusal, Regime, Settlement, Statement,
+  Account, Amendment, Filing, Policy, Refusal, Regime, Settlement, Statement, Warning,
 }
 
 data CaseFile is Json { policy: List<Regime>, banks: List<BankRecord> }
@@ -15,7 +15,7 @@ data BankRecord {
   settlements: List<Settlement> = [],
 }
 
-pub data Case { accounts: Map<Text, Account> }
+pub data Case { policy: Policy, accounts: Map<Text, Account> }
 
 pub type BadCase = duplicate_bank(Text) | shared_amendment_id(Text) | refused(bank: Text, Refusal)
 
@@ -44,7 +44,7 @@ pub fn Case.read(source: [u8]) -> Case {
     }
   }
 
-  Case { accounts }
+  Case { policy, accounts }
 }
 
 fn BankRecord.open(self, policy: Policy) -> Account {
@@ -71,4 +71,17 @@ pub fn Case.statements(self, date: Date) -> Map<Text, Statement> {
   }
 
   statements
+}
+
+// Each bank's warnings, by its name. They're for the report, unless a statement's date is given.
+pub fn Case.warnings(self, statement_date: Date?) -> Map<Text, List<Warning>> {
+  var warnings = Map<Text, List<Warning>>()
+  for name, bank in @accounts {
+    warnings[name] = match statement_date {
+      some(date) => bank.statement_warnings(@policy, date)
+      none => []
+    }
+  }
+
+  warnings
 }

@@ -6,6 +6,7 @@ import time { Date }
 import ./case_file { Case }
 import ./json_report
 import ./json_statement
+import ./reserves/reserves { Warning }
 import ./text_report
 import ./text_statement
 
@@ -22,9 +23,16 @@ Options is cli.Cli {
   file as "FILE", undo as "--undo ID", statement as "--statement DATE"
 }
 
-fn report_on(source: [u8], options: Options) -> Text {
+// Nothing is printed until all of this is ready, so a refused run prints only its refusal.
+data Answer { report: Text, warnings: Map<Text, List<Warning>> }
+
+fn answer_for(source: [u8], options: Options) -> Answer {
   var case = Case.read(source)
   for id in options.undo { case.undo(id) }
+  Answer { report: report_on(case, options), warnings: case.warnings(options.statement) }
+}
+
+fn report_on(case: Case, options: Options) -> Text {
   if options.statement is some(date) {
     statements = case.statements(date)
     if options.json { return json_statement.render(date, statements) }
@@ -38,12 +46,22 @@ fn complain(exit_code: u8, message: Str) -> u8 {
   io.report(exit_code, "reserves: {system.unquoted_line(message)}")
 }
 
+fn warn(bank: Str, warning: Warning) {
+  Log.line("reserves: {system.unquoted_line("warning: {bank}: {warning}")}")
+}
+
 fn main() -> u8 {
   options = cli.read<Options>("reserves") catch e { return cli.report(e) }
   source = io.reader_or_stdin(options.file?.path()).read_all() catch e { return complain(2, "{e}") }
 
-  report = report_on(source, options) catch e { return complain(1, "{e}") }
-  io.with_stdout(add => add(report)) catch e { return complain(3, "output was lost: {e}") }
+  answer = answer_for(source, options) catch e { return complain(1, "{e}") }
+
+  // These come first, since a reader such as `head` can end the run partway through the report.
+  for bank, warnings in answer.warnings {
+    for warning in warnings { warn(bank, warning) }
+  }
+
+  io.with_stdout(add => add(answer.report)) catch e { return complain(3, "output was lost: {e}") }
 
   0
 }

@@ -663,3 +663,12 @@ test "a statement warns of a period that has ended and isn't filed" with scenari
   warning = "Harbour Bank: period 2026-01-26 has ended and isn't filed"
   with_tool(() => expect_output("--statement 2026-04-12", case, expected, [warning]))
 }
+
+test "a warning is one whole line, whatever the bank's name" with scenarios {
+  long = "x".repeat(2_000)
+  case = case_of([regime(0, 1, 4)], [short_bank("A\\n{long}", "", [])])
+  with_tool(() => {
+    expect run_command("--statement 2026-01-01", input: case).stderr
+      == "reserves: warning: A\\x0a{long}: period 2025-12-08 has ended and isn't filed\n"
+  })
+}

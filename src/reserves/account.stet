@@ -1,6 +1,6 @@
 // One bank's reserve account. What was first filed is never overwritten and no finding is stored,
 // so undoing an amendment only has to forget it.
-part account_ledger, account_rules, ledger_rules, recorded_rules
+part account_ledger, account_rules, account_warnings, ledger_rules, recorded_rules
 
 import json { Json }
 import time { Date }

@@ -250,3 +250,22 @@ test "the first filing's policy says how far back a recorded breach is, so it ha
   account.file(shorter, filing_of(5, 900))
   expect account.offenses() == [2, 3, 3]
 }
+
+test "only the next period is warned of, from the day after it ends" {
+  (account, start) = each(
+    (Account(), 0),
+    (account_holding([1_000, 1_000]), 20),
+    (account_listing([], 3, [1_000]), 40),
+  )
+  expect account.statement_warnings(ten_day_policy(), day(each(-1, start + 9))) == []
+  expect account.statement_warnings(ten_day_policy(), day(each(start + 10, 999)))
+    == [:unfiled_period(day(start))]
+}
+
+test "a missing filing is looked for in the policy that's given" {
+  account = account_listing([], 5, [1_000])
+  expect account.statement_warnings(each(ten_day_policy(), Policy([])), day(999)) == []
+
+  newer = Policy([Regime { terms: sample_terms(), periods: [span(70, 10), span(80, 10)] }])
+  expect account.statement_warnings(newer, day(999)) == [:unfiled_period(day(70))]
+}

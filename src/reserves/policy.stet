@@ -115,6 +115,16 @@ internal fn Policy.period_starting(self, start: Date) -> Scheduled? {
   @calendar.get(start)
 }
 
+// The first period that starts after this one has ended. With none given, it's the first of all.
+internal fn Policy.period_after(self, last: Period?) -> Period? {
+  for start, scheduled in @calendar {
+    if last is some(period) and start <= period.end { continue }
+    return scheduled.period
+  }
+
+  none
+}
+
 pub type BadReport = unknown_category(Text) | missing_category(Text) | too_large
 
 pub BadReport is Shown {

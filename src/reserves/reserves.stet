@@ -34,6 +34,7 @@ pub type Filing = account.Filing
 pub type Amendment = account.Amendment
 pub type Settlement = account.Settlement
 pub type Refusal = account.Refusal
+pub type Warning = account.Warning
 
 pub type Finding = assessment.Finding
 pub type Breach = assessment.Breach
