@@ -515,6 +515,10 @@ test "a recorded breach counts only where the lookback reaches it" with scenario
   with_tool(() => expect_output("", case, expected))
 }
 
+fn might_be_covered(bank: Str, start: Str) -> Text {
+  "{bank}: breach {start} might be covered by a surplus from before the first filing"
+}
+
 test "a period that's listed twice, or also in breach on its filing, counts once" with scenarios {
   recorded = `"2026-01-19","2026-01-12","2026-01-12"`
   reef = short_bank("Reef Savings", recorded, [("2026-01-19", "2.80"), ("2026-01-26", "5.60")])
@@ -534,7 +538,9 @@ test "a period that's listed twice, or also in breach on its filing, counts once
     * In money-days: a balance times the days that it was held.
 
     """
-  with_tool(() => expect_output("", case_of([regime(0, 8, lookback: 4)], [reef]), expected))
+  case = case_of([regime(0, 8, lookback: 4)], [reef])
+  warning = might_be_covered("Reef Savings", "2026-01-19")
+  with_tool(() => expect_output("", case, expected, [warning]))
 }
 
 test "recorded breaches count across regimes, and not for another bank" with scenarios {
@@ -571,7 +577,8 @@ test "recorded breaches count across regimes, and not for another bank" with sce
     * In money-days: a balance times the days that it was held.
 
     """
-  with_tool(() => expect_output("", case, expected))
+  warnings = ["Reef Savings", "Lagoon Trust"].map(bank => might_be_covered(bank, "2026-01-05"))
+  with_tool(() => expect_output("", case, expected, warnings))
 }
 
 fn listed_and_settled(net: Str, recorded: Str = `"2025-12-29"`) -> Text {
@@ -671,4 +678,27 @@ test "a warning is one whole line, whatever the bank's name" with scenarios {
     expect run_command("--statement 2026-01-01", input: case).stderr
       == "reserves: warning: A\\x0a{long}: period 2025-12-08 has ended and isn't filed\n"
   })
+}
+
+test "a breach that an unfiled period's surplus might cover is warned of" with scenarios {
+  expected = """
+    Harbour Bank
+
+    Period        Avg required        Avg held  Carried in*  Carried out*     Shortfall*  Finding
+    2026-01-12  100,000,000.00  100,000,000.00         0.00          0.00           0.00  compliant
+    2026-01-19  100,000,000.00   97,000,000.00         0.00          0.00  21,000,000.00  breach, offense 1
+    2026-01-26  100,000,000.00   95,000,000.00         0.00          0.00  35,000,000.00  breach, offense 2
+
+    Period      Penalty due      Paid  Correction  Interest due       Paid  Correction
+    2026-01-12         0.00      0.00        0.00     70,000.00  70,000.00        0.00
+    2026-01-19     2,100.00      0.00    2,100.00     67,900.00  67,900.00        0.00
+    2026-01-26     7,000.00  3,500.00    3,500.00     66,500.00  66,500.00        0.00
+
+    Penalties change by 5,600.00 and interest by 0.00. The bank owes 5,600.00.
+
+    * In money-days: a balance times the days that it was held.
+
+    """
+  warning = might_be_covered("Harbour Bank", "2026-01-19")
+  with_tool(() => expect_output("", with_filings(harbour([]), [1, 2, 3]), expected, [warning]))
 }
