@@ -1,6 +1,7 @@
 #!/usr/bin/env python3
-"""Runs the built program, $PROGRAM, on generated cases and undos, and checks every figure in both
-of its reports. The answers are worked out here in exact fractions, by README.md and NOTES.md."""
+"""Runs the built program, $PROGRAM, on generated cases and undos, and checks every figure and
+warning of both of its reports. The answers are worked out here in exact fractions, by README.md and
+NOTES.md."""
 import json
 import os
 import subprocess
@@ -141,6 +142,23 @@ def expected_json(bank, periods, undone):
     return {"name": bank["name"], "periods": rows, "totals": totals}
 
 
+def history_warnings(bank, calendar, periods, amendments):
+    """Takes the periods and the amendments that count."""
+    recorded = bank.get("recorded_breaches", [])
+    breaches = [p for p, found in zip(periods, assess(periods, bank, amendments)) if "breach" in found]
+
+    def might_be_covered(breach):
+        return any(
+            breach in calendar[at + 1:][:earlier.terms["carry_periods"]]
+            for at, earlier in enumerate(calendar)
+            if earlier.start < bank["filings"][0]["period"]
+            and earlier.start not in recorded and earlier.terms["carry_limit"] != 0)
+
+    warnings = [f"breach {breach.start} might be covered by a surplus from before the first filing"
+                for breach in breaches if might_be_covered(breach)]
+    return [f"{bank['name']}: {warning}" for warning in warnings]
+
+
 def figure(amount):
     whole, cents = divmod(abs(int(amount * 100)), 100)
     return f"{'-' if amount < 0 else ''}{whole:,}.{cents:02}"
@@ -204,29 +222,33 @@ def run(case, warnings, *arguments):
 
 
 def check(seed):
-    """Returns the outcomes that the case had."""
+    """Returns the outcomes that the case had, and the first word of each warning."""
     rng = Random(seed)
     policy, calendar = draw_policy(rng)
-    case, reports, undos = {"policy": policy, "banks": []}, [], []
+    case, reports, warnings, undos = {"policy": policy, "banks": []}, [], [], []
     for name in rng.sample(["Harbour", "Reef", "Lagoon"], rng.randint(1, 3)):
         periods = calendar[rng.randint(0, 3):]
         bank = draw_bank(rng, name, periods, calendar)
         undone = [amendment["id"] for amendment in bank["amendments"] if rng.random() < 0.3]
         case["banks"].append(bank)
         reports.append(expected_json(bank, periods, undone))
+        kept = [amendment for amendment in bank["amendments"] if amendment["id"] not in undone]
+        warnings += history_warnings(bank, calendar, periods, kept)
         undos += [f"--undo={amendment_id}" for amendment_id in undone]
     rng.shuffle(undos)
 
-    printed = json.loads(run(case, [], "--json", *undos), parse_float=Fraction)
+    printed = json.loads(run(case, warnings, "--json", *undos), parse_float=Fraction)
     assert printed == {"banks": reports}, f"seed {seed}: the JSON differs"
 
-    text = run(case, [], *undos)
+    text = run(case, warnings, *undos)
     *lines, _footnote = [" ".join(line.split()) for line in text.splitlines() if line]
     expected = [line for report in reports for line in expected_lines(report)]
     assert lines == expected, f"seed {seed}: the text differs"
-    return [row["outcome"] for report in reports for row in report["periods"]]
+    outcomes = [row["outcome"] for report in reports for row in report["periods"]]
+    return outcomes, [warning.split()[1] for warning in warnings]
 
 
 if __name__ == "__main__":
-    outcomes = {outcome for seed in range(300) for outcome in check(seed)}
-    assert outcomes == set(OUTCOMES.values())
+    outcomes, warned = zip(*map(check, range(300)))
+    assert set().union(*outcomes) == set(OUTCOMES.values())
+    assert set().union(*warned) == {"breach"}

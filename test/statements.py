@@ -11,7 +11,7 @@ from fractions import Fraction
 from random import Random
 
 from reports import (assess, breach_figure, draw_bank, draw_policy, encode, expected_json, figure,
-                     nearest_cent, run, who_owes)
+                     history_warnings, nearest_cent, run, who_owes)
 
 # What a settlement paid to the bank: a (penalty, interest) for each period, and late interest.
 Settled = namedtuple("Settled", "date corrections late_interest")
@@ -109,14 +109,19 @@ def expected_lines(statement, day):
     yield who_owes(statement["balance"]["net_to_bank"])
 
 
-def statement_warnings(bank, calendar, day):
+def statement_warnings(bank, calendar, periods, amendments, day):
     filed = [filing["period"] for filing in bank["filings"]]
     later_periods = [period for period in calendar if all(period.start > start for start in filed)]
     missing = [period for period in later_periods if period.end < day]
     seen["several missing"] += len(missing) > 1
     seen["nothing filed"] += bool(missing and not filed)
     seen["unfiled on its last day"] += any(period.end == day for period in later_periods[:1])
-    return [f"{bank['name']}: period {p.start} has ended and isn't filed" for p in missing[:1]]
+    unfiled = [f"{bank['name']}: period {p.start} has ended and isn't filed" for p in missing[:1]]
+    counted = [period for period in periods if period.end < day]
+    received = [amendment for amendment in amendments if amendment["received"] <= day]
+    others = history_warnings(bank, calendar, counted, received)
+    seen["warned by date"] += others != history_warnings(bank, calendar, counted, amendments)
+    return unfiled + others
 
 
 def fits(lines):
@@ -178,6 +183,7 @@ def check(seed):
     share = rng.choice([0, 0.3])
     undone = [amendment["id"] for amendment in bank["amendments"] if rng.random() < share]
     undos = [f"--undo={amendment_id}" for amendment_id in undone]
+    kept = [amendment for amendment in bank["amendments"] if amendment["id"] not in undone]
 
     for day in rng.sample(dates, min(len(dates), 3)):
         arguments = ["--statement", day, *undos]
@@ -188,7 +194,7 @@ def check(seed):
             expect_refusal(case, arguments, message)
             continue
 
-        warnings = statement_warnings(bank, calendar, day)
+        warnings = statement_warnings(bank, calendar, periods, kept, day)
         printed = json.loads(run(case, warnings, "--json", *arguments), parse_float=Fraction)
         assert printed == {"date": day, "banks": [statement]}, f"seed {seed}: the JSON differs"
         text = run(case, warnings, *arguments)
@@ -205,11 +211,12 @@ def check(seed):
             filing["paid"]["penalty"] -= penalty
             filing["paid"]["interest"] += interest
     report = expected_json({**bank, "filings": filings}, periods, undone)
-    printed = json.loads(run(case, [], "--json", *undos), parse_float=Fraction)
+    warnings = history_warnings(bank, calendar, periods, kept)
+    printed = json.loads(run(case, warnings, "--json", *undos), parse_float=Fraction)
     assert printed == {"banks": [report]}, f"seed {seed}: the report differs"
 
 
 for seed in range(450):
     check(seed)
 print(seen)
-assert len(+seen) == 8, "some kind of case wasn't drawn"
+assert len(+seen) == 9, "some kind of case wasn't drawn"
