@@ -77,6 +77,8 @@
 ### Warnings
 - They're written before the report, so they still appear if it's cut short or can't be written.
 - In the library, a missing filing is looked for in the policy that's given to `statement_warnings`.
+  The periods before the first filing are those of the policy that came with that filing.
+- A statement's warnings are refused, as it is, if an amendment or a settlement is undated.
 
 ### What's refused
 - A negative balance or rate. An overdrawn day is entered as 0, since an overdraft is a loan that's

@@ -8,7 +8,7 @@ dated statement of account says which amendment cost what, with settlements and 
 ## The command
 Build it with `stet release -o out/reserves`. Then:
 
-    out/reserves examples/island.json              # prints examples/island.txt
+    out/reserves examples/island.json              # prints examples/island.txt, and a warning
     out/reserves examples/island.json --undo H-1   # as if that amendment had never been made
     out/reserves examples/island.json --json       # also says where each carried surplus came from
     out/reserves examples/settled.json --statement 2026-04-12   # prints examples/settled.txt
@@ -92,6 +92,18 @@ is the same, and the exit code stays 0. A refused run prints only its refusal.
 1. **`period DATE has ended and isn't filed`** comes once with a statement, if the policy's next
    period after the bank's last filing ended before the statement's date. For a bank with no
    filings, that's the policy's first period. A missing filing can reverse who owes whom.
+2. **`breach DATE might be covered by a surplus from before the first filing`** comes for each breach
+   that's within the `carry_periods` of some policy period before the first filing, by that earlier
+   period's terms. Earlier periods that are recorded breaches, or have a `carry_limit` of 0, are
+   ignored.
+
+They come by bank, as listed, then in the order above, then oldest first. They go by the revised
+findings after any undo, and for a statement, by only the periods and amendments that count on its
+date.
+
+**Only periods in the policy can be warned of,** and an unknown surplus can also affect breaches
+beyond its own reach: it can spare a later surplus, and a breach that it would have covered raises
+later offense numbers. The cure is to file the earlier periods.
 
 ## The library
 Add it to your program with `stet add DIR/src/reserves island/reserves`, where DIR is this folder.
@@ -143,7 +155,8 @@ records that the corrections were paid, with no date or late interest, and rules
 calls. A period keeps the terms that it was filed with, so to correct those, file it in a new
 Account.
 
-`statement_warnings(policy, date)` gives the warnings that the command prints with a statement.
+**Show the warnings with the figures.** `warnings()` gives those that go with `reassess`, and
+`statement_warnings(policy, date)` those for a statement. Each `Warning` prints as in the command.
 
 For a bank with recorded breaches, start from `Account.with_recorded_breaches(policy, starts)` in
 place of `Account()`. The policy that you give with its first filing has to have the earlier ones'

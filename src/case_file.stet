@@ -78,8 +78,10 @@ pub fn Case.warnings(self, statement_date: Date?) -> Map<Text, List<Warning>> {
   var warnings = Map<Text, List<Warning>>()
   for name, bank in @accounts {
     warnings[name] = match statement_date {
-      some(date) => bank.statement_warnings(@policy, date)
-      none => []
+      some(date) => bank.statement_warnings(@policy, date) catch reason {
+        fail BadCase.refused(name, reason)
+      }
+      none => bank.warnings()
     }
   }
 

@@ -11,9 +11,10 @@ fn with_tool(scene: fn()) {
 }
 
 test "the example gives its report, from a file or from standard input" with scenarios {
+  stderr = "reserves: warning: {might_be_covered("Reef Savings", "2026-01-26")}\n"
   with_tool(() => {
-    expect run_command("case") == CommandResult { stdout: island_report }
-    expect run_command("", input: island) == CommandResult { stdout: island_report }
+    expect run_command("case") == CommandResult { stdout: island_report, stderr }
+    expect run_command("", input: island) == CommandResult { stdout: island_report, stderr }
   })
 }
 

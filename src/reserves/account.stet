@@ -39,6 +39,8 @@ pub type Account {
   recorded_breaches: Set<Date>,
   // For each of those that's before the first filing, how many periods before. That filing sets it.
   periods_back: List<Int>,
+  // How many periods could use a surplus from before the first filing, which sets this too.
+  unknown_surplus_reach: Size,
   filed: List<Position>,
   first_paid: List<Paid>,  // As each filing gave it.
   paid: List<Paid>,        // With every settlement added.
@@ -137,6 +139,7 @@ pub fn Account.new() -> Account {
   Account {
     recorded_breaches: Set(),
     periods_back: [],
+    unknown_surplus_reach: 0,
     filed: [],
     first_paid: [],
     paid: [],
@@ -199,6 +202,7 @@ pub fn Account.file(edit self, policy: Policy, filing: Filing) fails Refusal {
   required = total_required(period, scheduled.terms.value, filing.deposits)
   if @filed.is_empty() {
     @periods_back = count_back(policy, scheduled, @recorded_breaches)
+    @unknown_surplus_reach = policy.surplus_reach(scheduled, @recorded_breaches)
   }
 
   reach = scheduled.terms.lookback_periods - @filed.size

@@ -269,3 +269,46 @@ test "a missing filing is looked for in the policy that's given" {
   newer = Policy([Regime { terms: sample_terms(), periods: [span(70, 10), span(80, 10)] }])
   expect account.statement_warnings(newer, day(999)) == [:unfiled_period(day(70))]
 }
+
+fn might_be_covered(periods: [Int]) -> List<Warning> {
+  periods.map(at => Warning.might_be_covered(day(10 * at)))
+}
+
+test "a breach is warned of if an unfiled period that isn't on record could carry into it" {
+  short: List<Amount> = [900, 900, 900]
+  expect account_listing([], 0, short).warnings() == []
+  expect account_listing([], 2, short).warnings() == might_be_covered([2, 3])
+  expect account_listing([1], 2, short).warnings() == might_be_covered([2])
+  expect account_listing([0, 1], 2, short).warnings() == []
+}
+
+test "an unknown surplus reaches as far as its own period's terms allow" {
+  terms = sample_terms()
+  policy = Policy([
+    Regime { terms: Terms { ..terms, carry_periods: 4 }, periods: [span(0, 10)] },
+    Regime { terms: Terms { ..terms, carry_periods: 9, carry_limit: 0 }, periods: [span(10, 10)] },
+    Regime { terms: Terms { ..terms, carry_periods: 0 }, periods: [span(20, 10), span(30, 10)] },
+  ])
+  var account = Account()
+  account.file(policy, filing_of(3, 900))
+
+  // A later filing's policy has no say about the periods before the first.
+  for at in 4..6 { account.file(ten_day_policy(), filing_of(at, 900)) }
+  expect account.warnings() == might_be_covered([3, 4])
+}
+
+test "warnings follow amendments and undos, and a statement's only what counts on its date" {
+  var account = account_listing([], 4, [900, 1_000])
+  account.amend(amendment_of("a", 5, 11_000).on(70))
+  expect account.warnings() == might_be_covered([4, 5])
+  expect account.statement_warnings(ten_day_policy(), day(49)) == []
+  expect account.statement_warnings(ten_day_policy(), day(each(50, 69))) == might_be_covered([4])
+  expect account.statement_warnings(ten_day_policy(), day(70)) == might_be_covered([4, 5])
+
+  account.amend(amendment_of("b", 4, 9_000))
+  expect account.warnings() == might_be_covered([5])
+  expect account.statement_warnings(ten_day_policy(), day(70)) fails :undated_amendments(["b"])
+
+  account.undo("a")
+  expect account.warnings() == []
+}

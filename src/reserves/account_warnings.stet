@@ -2,23 +2,36 @@
 part of account
 
 // Each names a period by its first day.
-pub type Warning = | unfiled_period(Date)
+pub type Warning = unfiled_period(Date) | might_be_covered(Date)
 
 pub Warning is Shown {
   fn text(self) -> Text {
     match self {
       :unfiled_period(start) => "period {start} has ended and isn't filed"
+      :might_be_covered(start) =>
+        "breach {start} might be covered by a surplus from before the first filing"
     }
   }
 }
 
+// The warnings that go with `reassess`.
+pub fn Account.warnings(self) -> List<Warning> { @warnings_about(@findings()) }
+
 // The warnings that go with the statement on this date. Give it the latest policy, since only a
 // period that's in it can be found missing.
-pub fn Account.statement_warnings(self, policy: Policy, date: Date) -> List<Warning> {
+pub fn Account.statement_warnings(self, policy: Policy, date: Date) -> List<Warning> fails Refusal {
+  @check_dated()
   var warnings = List<Warning>()
   if policy.period_after(@filed.last()?.period) is some(next) and next.end < date {
     warnings.push(:unfiled_period(next.start))
   }
 
-  warnings
+  warnings + @warnings_about(@ledger_on(date).findings())
+}
+
+// The findings have to start with the first filing's.
+fn Account.warnings_about(self, findings: [Finding]) -> List<Warning> {
+  findings.first_items(@unknown_surplus_reach)
+    .filter(finding => finding.breach is not none)
+    .map(finding => Warning.might_be_covered(finding.period.start))
 }

@@ -125,6 +125,18 @@ internal fn Policy.period_after(self, last: Period?) -> Period? {
   none
 }
 
+// How many periods, from `first` on, could use a surplus from before it. A breach leaves none.
+internal fn Policy.surplus_reach(self, first: Scheduled, breaches: Set<Date>) -> Size {
+  var reach = 0
+  for start, earlier in @calendar {
+    if start >= first.period.start { break }
+    if earlier.terms.carry_limit == 0 or breaches.has(start) { continue }
+    reach = max(reach, earlier.number + earlier.terms.carry_periods + 1 - first.number)
+  }
+
+  reach
+}
+
 pub type BadReport = unknown_category(Text) | missing_category(Text) | too_large
 
 pub BadReport is Shown {
