@@ -703,3 +703,55 @@ test "a breach that an unfiled period's surplus might cover is warned of" with s
   warning = might_be_covered("Harbour Bank", "2026-01-19")
   with_tool(() => expect_output("", with_filings(harbour([]), [1, 2, 3]), expected, [warning]))
 }
+
+const uncounted =
+  "Harbour Bank: recorded breach 2026-01-19 doesn't count, since its period is compliant"
+
+test "a recorded breach whose period is compliant is warned of" with scenarios {
+  case = harbour([])
+    .replace("3500", "7000")
+    .replace(`"filings"`, `"recorded_breaches":["2026-01-19"],"filings"`)
+  expected = """
+    Harbour Bank
+
+    Period        Avg required        Avg held    Carried in*   Carried out*     Shortfall*  Finding
+    2026-01-05  100,000,000.00  104,000,000.00           0.00  28,000,000.00           0.00  compliant
+    2026-01-12  100,000,000.00  100,000,000.00           0.00           0.00           0.00  compliant
+    2026-01-19  100,000,000.00   97,000,000.00  21,000,000.00           0.00           0.00  compliant
+    2026-01-26  100,000,000.00   95,000,000.00           0.00           0.00  35,000,000.00  breach, offense 1
+
+    Period      Penalty due      Paid  Correction  Interest due       Paid  Correction
+    2026-01-05         0.00      0.00        0.00     70,000.00  70,000.00        0.00
+    2026-01-12         0.00      0.00        0.00     70,000.00  70,000.00        0.00
+    2026-01-19         0.00      0.00        0.00     67,900.00  67,900.00        0.00
+    2026-01-26     3,500.00  7,000.00   -3,500.00     66,500.00  66,500.00        0.00
+
+    Penalties change by -3,500.00 and interest by 0.00. The bank is owed 3,500.00.
+
+    * In money-days: a balance times the days that it was held.
+
+    """
+  with_tool(() => expect_output("", case, expected, [uncounted]))
+}
+
+test "a recorded breach that an undo takes away is warned of once, beside JSON" with scenarios {
+  recorded = `"recorded_breaches":["2026-01-26","2026-01-19","2026-01-19"]`
+  case = harbour(
+    [amendment("H-1", "2026-02-09", 1_030_000_000)],
+    [settlement("2026-03-03", "-2804.97")],
+  ).replace(`"filings"`, recorded + `,"filings"`)
+  expected = """
+    \{"date":"2026-04-12","banks":[\{"name":"Harbour Bank","lines":[
+    \{"kind":"as_filed","penalty":0.00,"interest":0.00,"late_interest":0.00,"net_to_bank":0.00},
+    \{"kind":"settlement","date":"2026-03-03",
+    "penalty":4900.00,"interest":-2100.00,"late_interest":4.97,"net_to_bank":2804.97},
+    \{"kind":"late_interest","date":"2026-04-12",
+    "penalty":0.00,"interest":0.00,"late_interest":11.20,"net_to_bank":11.20}],
+    "balance":\{"penalty":4900.00,"interest":-2100.00,"late_interest":16.17,"net_to_bank":2816.17}}]}
+    """
+  with_tool(() => {
+    result = run_command("--statement 2026-04-12 --undo H-1 --json", input: case)
+    expect result.exit_code == 0 and without_spaces(result.stdout) == without_spaces(expected)
+    expect result.stderr == "reserves: warning: {uncounted}\n"
+  })
+}
