@@ -156,6 +156,9 @@ def history_warnings(bank, calendar, periods, amendments):
 
     warnings = [f"breach {breach.start} might be covered by a surplus from before the first filing"
                 for breach in breaches if might_be_covered(breach)]
+    compliant = {period.start for period in periods if period not in breaches}
+    warnings += [f"recorded breach {start} doesn't count, since its period is compliant"
+                 for start in sorted(compliant.intersection(recorded))]
     return [f"{bank['name']}: {warning}" for warning in warnings]
 
 
@@ -251,4 +254,4 @@ def check(seed):
 if __name__ == "__main__":
     outcomes, warned = zip(*map(check, range(300)))
     assert set().union(*outcomes) == set(OUTCOMES.values())
-    assert set().union(*warned) == {"breach"}
+    assert set().union(*warned) == {"breach", "recorded"}
