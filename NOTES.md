@@ -1,14 +1,7 @@
 # Notes
 
 ## Open questions
-1. **Should a listed period count if the bank has filed it, and it's found compliant?** The ticket
-   for `recorded_breaches` says that each listed period counts. Rule 4 and SPEC.md say that only the
-   corrected history's breaches do, and the ticket doesn't withdraw that. So rule 4 is kept: a filed
-   period counts only while its own finding is a breach, listed or not. Otherwise a register that
-   still lists a cleared breach would go on raising the bank's penalties. That goes for a period
-   that's compliant as filed too, since it's what is left when the amendment that revealed a listed
-   breach is undone or corrected. The entry is ignored without a word, since the layouts are fixed.
-   Should the register overrule a finding, or should such a case be refused?
+None.
 
 ## Rules that must always hold
 1. A carried surplus is used once: later periods never draw more from a period than it carried out,

@@ -96,10 +96,12 @@ is the same, and the exit code stays 0. A refused run prints only its refusal.
    that's within the `carry_periods` of some policy period before the first filing, by that earlier
    period's terms. Earlier periods that are recorded breaches, or have a `carry_limit` of 0, are
    ignored.
+3. **`recorded breach DATE doesn't count, since its period is compliant`** comes once for each listed
+   period that's filed and compliant, even if an amendment cleared it.
 
-They come by bank, as listed, then in the order above, then oldest first. They go by the revised
-findings after any undo, and for a statement, by only the periods and amendments that count on its
-date.
+They come by bank, as listed, then in the order above, then oldest first. Those of 2 and 3 go by
+the revised findings after any undo, and for a statement, by only the periods and amendments that
+count on its date.
 
 **Only periods in the policy can be warned of,** and an unknown surplus can also affect breaches
 beyond its own reach: it can spare a later surplus, and a breach that it would have covered raises

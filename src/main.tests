@@ -592,7 +592,9 @@ fn listed_and_settled(net: Str, recorded: Str = `"2025-12-29"`) -> Text {
 
 test "a statement follows recorded breaches, and a listed one can still be cleared" with scenarios {
   // H-1 reveals the breach of 2026-01-19, and H-2 clears it.
-  case = listed_and_settled("-7720.65", each(`"2025-12-29"`, `"2025-12-29","2026-01-19"`))
+  is_listed = each(false, true)
+  recorded = if is_listed { `"2025-12-29","2026-01-19"` } else { `"2025-12-29"` }
+  case = listed_and_settled("-7720.65", recorded)
   expected = """
     Harbour Bank, statement on 2026-04-12
 
@@ -607,7 +609,8 @@ test "a statement follows recorded breaches, and a listed one can still be clear
     The bank is owed 8,457.82.
 
     """
-  with_tool(() => expect_output("--statement 2026-04-12", case, expected))
+  warnings: List<Text> = if is_listed { [uncounted] } else { [] }
+  with_tool(() => expect_output("--statement 2026-04-12", case, expected, warnings))
 }
 
 test "recorded breaches still count after an undo" with scenarios {

@@ -312,3 +312,23 @@ test "warnings follow amendments and undos, and a statement's only what counts o
   account.undo("a")
   expect account.warnings() == []
 }
+
+test "a listed period is warned of only while it's filed and compliant" {
+  var account = account_listing([0, 1, 2], 1, [900])
+  expect account.warnings() == []
+  account.amend(amendment_of("a", 1, 9_000).on(21))
+  expect account.warnings() == [:recorded_but_compliant(day(10))]
+  expect account.statement_warnings(ten_day_policy(), day(20)) == []
+  account.undo("a")
+  expect account.warnings() == []
+}
+
+test "warnings come by kind, and then oldest first" {
+  account = account_listing([3, 1, 3], 1, [1_000, 900, 1_000])
+  expect account.statement_warnings(ten_day_policy(), day(50)) == [
+    :unfiled_period(day(40)),
+    :might_be_covered(day(20)),
+    :recorded_but_compliant(day(10)),
+    :recorded_but_compliant(day(30)),
+  ]
+}

@@ -2,7 +2,7 @@
 part of account
 
 // Each names a period by its first day.
-pub type Warning = unfiled_period(Date) | might_be_covered(Date)
+pub type Warning = unfiled_period(Date) | might_be_covered(Date) | recorded_but_compliant(Date)
 
 pub Warning is Shown {
   fn text(self) -> Text {
@@ -10,6 +10,8 @@ pub Warning is Shown {
       :unfiled_period(start) => "period {start} has ended and isn't filed"
       :might_be_covered(start) =>
         "breach {start} might be covered by a surplus from before the first filing"
+      :recorded_but_compliant(start) =>
+        "recorded breach {start} doesn't count, since its period is compliant"
     }
   }
 }
@@ -31,7 +33,16 @@ pub fn Account.statement_warnings(self, policy: Policy, date: Date) -> List<Warn
 
 // The findings have to start with the first filing's.
 fn Account.warnings_about(self, findings: [Finding]) -> List<Warning> {
-  findings.first_items(@unknown_surplus_reach)
-    .filter(finding => finding.breach is not none)
-    .map(finding => Warning.might_be_covered(finding.period.start))
+  var warnings = List<Warning>()
+  for finding in findings.first_items(@unknown_surplus_reach) {
+    if finding.breach is not none { warnings.push(:might_be_covered(finding.period.start)) }
+  }
+
+  for finding in findings {
+    if finding.breach is none and @recorded_breaches.has(finding.period.start) {
+      warnings.push(:recorded_but_compliant(finding.period.start))
+    }
+  }
+
+  warnings
 }
