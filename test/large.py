@@ -9,23 +9,24 @@ from decimal import Decimal
 
 
 def make_case(banks, periods, days, reach):
-    """Each bank holds 1,100 a day, then 900, against 1,000 as filed. Its amendments raise the
-    requirement to 1,100 in the first half, and so take away the surplus that covered the second."""
+    """Each bank holds 110,000 a day, then 90,000, against 100,000 as filed. Its amendments raise
+    the requirement to 110,000 in the first half, and so take away the surplus that covered the
+    second."""
     starts = [date(1950, 1, 2) + timedelta(days * at) for at in range(periods)]
     terms = {
         "ratios": {"demand": 0.1}, "carry_limit": 0.1, "carry_periods": reach,
-        "penalty_scale": [3.6, 7.2], "lookback_periods": reach,
+        "penalty_scale": [0.36, 0.72], "lookback_periods": reach,
         "required_interest": 0, "excess_interest": 0, "days_in_year": 360,
     }
     calendar = [{"start": str(s), "end": str(s + timedelta(days - 1))} for s in starts]
     filings = [
-        {"period": str(start), "deposits": {"demand": 10000}, "paid": {"interest": 0},
-         "holdings": [1100 if at < periods // 2 else 900] * days}
+        {"period": str(start), "deposits": {"demand": 1_000_000}, "paid": {"interest": 0},
+         "holdings": [110_000 if at < periods // 2 else 90_000] * days}
         for at, start in enumerate(starts)
     ]
     records = [
         {"name": f"Bank {bank}", "filings": filings, "amendments": [
-            {"id": f"{bank}-{start}", "period": str(start), "deposits": {"demand": 11000}}
+            {"id": f"{bank}-{start}", "period": str(start), "deposits": {"demand": 1_100_000}}
             for start in starts[:periods // 2]
         ]}
         for bank in range(banks)
@@ -46,14 +47,14 @@ def check(banks, periods, days):
     with open("case.json", "w") as file:
         json.dump(make_case(banks, periods, days, reach=periods), file)
 
-    # A first offense costs 1 a day, and each repeat 2.
-    owed = days * (periods - 1)
+    # A first offense costs 10 a day, and each repeat 20.
+    owed = 10 * days * (periods - 1)
     assert run().count(f"The bank owes {owed:,}.00.") == banks
 
     # One surplus comes back, and covers one period.
     report = json.loads(run("--json", "--undo", "0-1950-01-02"), parse_float=Decimal)
     nets = [bank["totals"]["net_to_bank"] for bank in report["banks"]]
-    assert nets == [2 * days - owed] + [-owed] * (banks - 1)
+    assert nets == [20 * days - owed] + [-owed] * (banks - 1)
     assert not any("breach" in period["original"] for period in report["banks"][0]["periods"])
 
 
@@ -61,15 +62,15 @@ def check_statement(periods, days):
     print(f"a statement of {periods} periods of {days} days")
     case = make_case(1, periods, days, reach=periods)
     [regime], [bank] = case["policy"], case["banks"]
-    regime["terms"]["late_interest"] = 3.6
+    regime["terms"]["late_interest"] = 0.36
     received = date(2060, 1, 1)
     for amendment in bank["amendments"]:
         amendment["received"] = str(received)
 
-    # Each penalty earns 1% a day, which is a cent for each 1.00 of it.
+    # Each penalty earns 0.1% a day, which is a cent for each 10.00 of it.
     ends = [date.fromisoformat(period["end"]) for period in regime["periods"][periods // 2:]]
-    penalties = [days] + [2 * days] * (len(ends) - 1)
-    late_cents = sum(penalty * (received - end).days for penalty, end in zip(penalties, ends))
+    penalties = [10 * days] + [20 * days] * (len(ends) - 1)
+    late_cents = sum(penalty // 10 * (received - end).days for penalty, end in zip(penalties, ends))
 
     # Nothing is owed at any year's settlement, until the amendments come.
     bank["settlements"] = [{"date": f"{year}-01-01", "net_to_bank": 0} for year in range(1950, 2061)]

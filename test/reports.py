@@ -30,7 +30,7 @@ def draw_terms(rng):
         "ratios": {category: rate(9, 11) for category in categories},
         "carry_limit": rng.choice([0, 1, rate(0, 20), rate(0, 20)]),
         "carry_periods": rng.randint(0, 6),
-        "penalty_scale": sorted(rate(0, 3000) for _ in range(rng.randint(1, 4))),
+        "penalty_scale": sorted(rate(0, 100) for _ in range(rng.randint(1, 4))),
         "lookback_periods": rng.randint(0, 7),
         "required_interest": rate(0, 10),
         "excess_interest": rate(0, 10),

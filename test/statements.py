@@ -139,16 +139,18 @@ def draw_case(rng):
     and dates to try."""
     policy, calendar = draw_policy(rng)
     for regime in policy:
-        # Half a percent a day often gives half a cent.
-        rates = [Fraction(rng.randint(0, 10**7), 10**8), Fraction(regime["terms"]["days_in_year"], 200)]
+        # A quarter of a percent a day often gives half a cent.
+        rates = [Fraction(rng.randint(0, 10**7), 10**8), Fraction(regime["terms"]["days_in_year"], 400)]
         if rng.random() < 0.8:
-            regime["terms"]["late_interest"] = rng.choice(rates + [360])
+            regime["terms"]["late_interest"] = rng.choice(rates + [1])
     periods = calendar[rng.randint(0, 3):rng.choice([None, None, None, None, -1, -2])]
     bank = draw_bank(rng, "Harbour", periods, calendar)
 
     # Dates are drawn from a few near the periods' ends, so that they often coincide.
     ends = {period.start: period.end for period in periods}
     last = later(max(ends.values(), default="2026-01-01"), rng.choice([1, 50, 2500]))
+    if rng.random() < 0.25:
+        last = "9999-12-01"  # It takes centuries for late interest to outgrow 64 bits.
     near = [later(period.end, rng.randint(0, 1)) for period in periods + calendar[-2:]]
     dates = sorted({*rng.sample(near, min(len(near), 5)), last})
     for amendment in bank["amendments"]:

@@ -52,7 +52,7 @@ test "a lost surplus uses up a later one, and the shortfall lands beyond its own
 
 test "a cleared breach stops counting" {
   var account = account_holding([900, 900, 900])
-  expect account.penalties() == [1, 2, 3]
+  expect account.penalties() == [1, 2, 2.5]
   account.amend(amendment_of("a", 0, 9_000))
   expect account.penalties() == [0, 1, 2]
 }
@@ -204,7 +204,7 @@ fn Account.offenses(self) -> List<Int> {
 test "a recorded breach counts for as long as the lookback reaches it, as filed too" {
   account = account_listing([0], 2, [900, 900, 900])
   expect account.offenses() == [2, 3, 3]
-  expect account.penalties() == [2, 3, 3]
+  expect account.penalties() == [2, 2.5, 2.5]
   expect account.reassess().all(period => period.original == period.revised)
   expect account_listing([0], 4, [900]).offenses() == [1]
 }

@@ -58,7 +58,7 @@ test "a surplus keeps the lifetime that it was earned with" {
 }
 
 test "penalties climb the scale, and stay at its top" {
-  expect penalties(holding([9_000, 9_000, 9_000, 9_000])) == [1, 2, 3, 3]
+  expect penalties(holding([9_000, 9_000, 9_000, 9_000])) == [1, 2, 2.5, 2.5]
 }
 
 test "only breaches within the lookback count, and a covered deficit isn't one" {
@@ -73,8 +73,9 @@ test "interest is paid on what was held, with the excess at its own rate" {
 
 test "the largest balances fit at the highest rates" {
   most = MoneyDays.units(Int.max_value())
-  terms = Terms { ..sample_terms(), penalty_scale: [360], excess_interest: 360 }
+  terms = Terms { ..sample_terms(), penalty_scale: [1], excess_interest: 1 }
   position = holding([0], terms)[0]
-  expect assess([Position { ..position, required: most }])[0].penalty().units == most.units
-  expect assess([Position { ..position, required: 0, held: most }])[0].interest.units == most.units
+  one_day = most.units / 360
+  expect assess([Position { ..position, required: most }])[0].penalty().units == one_day
+  expect assess([Position { ..position, required: 0, held: most }])[0].interest.units == one_day
 }

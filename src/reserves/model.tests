@@ -10,13 +10,11 @@ import ./samples { day, deposits_of, span }
 type Few = Int where 0 <= it <= 3
 type Early = Int where 0 <= it <= 7
 type Percent = Int where 0 <= it <= 100
-
-// On such small balances, only a high rate shows a wrong number of days in the year.
-type AnnualPercent = Int where 0 <= it <= 9_000
 type YearDays = Int where 360 <= it <= 366
 
 // How much each penalty rate is above the one before it.
-type Rises = List<AnnualPercent> where 1 <= it.size <= 4
+type Rise = Int where 0 <= it <= 25
+type Rises = List<Rise> where 1 <= it.size <= 4
 
 // Holdings and requirements are both near 1,000 cents, so surpluses and deficits often meet.
 type Balance = Int where 900 <= it <= 1_150
@@ -32,8 +30,8 @@ data Rules {
   life: Few,
   rises: Rises,
   lookback: Few,
-  required_percent: AnnualPercent,
-  excess_percent: AnnualPercent,
+  required_percent: Percent,
+  excess_percent: Percent,
   year_days: YearDays,
 }
 
@@ -52,18 +50,21 @@ data Era { rules: Rules, sketches: List<Sketch> } where 1 <= sketches.size <= 3
 
 // The bank misses the calendar's first `skipped` periods, unless that would leave it none.
 // `listed` picks its recorded breaches, from the calendar's first few periods.
-data History { eras: List<Era>, skipped: Few, listed: List<Early> } where 1 <= eras.size <= 12
+// `is_large` multiplies its balances by 1,000, since small ones hide a wrong `days_in_year`.
+data History { eras: List<Era>, skipped: Few, listed: List<Early>, is_large: Bool }
+  where 1 <= eras.size <= 12
 
 type Step = file | amend(id: Few, period: u8, Report) | undo(Few) | settle
 
 // One period, with all that the model needs to judge it.
-data Row { first_day: Int, rules: Rules, sketch: Sketch }
+data Row { first_day: Int, rules: Rules, sketch: Sketch, scale: Int }
 
 fn History.calendar(self) -> List<Row> {
+  scale = if @is_large { 1_000 } else { 1 }
   var rows = List<Row>(), first_day = 0
   for era in @eras {
     for sketch in era.sketches {
-      rows.push(Row { first_day, rules: era.rules, sketch })
+      rows.push(Row { first_day, rules: era.rules, sketch, scale })
       first_day += 1 + sketch.other_days
     }
   }
@@ -109,25 +110,27 @@ fn Row.period(self) -> Period { span(@first_day, 1 + @sketch.other_days) }
 fn model(past: [Bool], rows: [Row]) -> List<Figures> {
   var figures = List<Figures>(), unspent = List<Int>()
   for now, row in rows {
-    Row { rules, sketch, .. } = row
+    Row { rules, sketch, scale, .. } = row
     weighed =
       rules.demand_percent * sketch.report.demand + rules.savings_percent * sketch.report.savings
-    average_required = rounded(weighed, 100)
+    average_required = rounded(scale * weighed, 100)
     required = average_required * (1 + sketch.other_days)
-    held = sketch.first_balance + sketch.other_balance * sketch.other_days
+    held = scale * (sketch.first_balance + sketch.other_balance * sketch.other_days)
     earlier = List.filled_by(now, at => at)
     in_time = earlier.filter(at => now - at <= rows[at].rules.life)
 
-    // Spends a cent at a time, from whichever surplus lapses first, and notes where each came from.
-    var origins = List<Int>()
-    while held + origins.size < required {
+    // Keeps spending from whichever surplus lapses first, and notes where each part came from.
+    var sources = List<Source>(), carried_in = 0
+    while held + carried_in < required {
       usable = in_time.filter(at => unspent[at] > 0)
       from = usable.min_by(at => (at + rows[at].rules.life, at)) else break
-      unspent[from] -= 1
-      origins.push(from)
+      cents = min(unspent[from], required - held - carried_in)
+      unspent[from] -= cents
+      carried_in += cents
+      sources.push(Source { period: rows[from].period(), cents })
     }
 
-    shortfall = max(required - held - origins.size, 0)
+    shortfall = max(required - held - carried_in, 0)
     was_breach = past + figures.map(found => found.shortfall > 0)
     offense = 1 + was_breach.last_items(rules.lookback).count(is_breach => is_breach)
     penalty_percent = rules.rises.first_items(offense).sum(rise => Int(rise))
@@ -141,10 +144,8 @@ fn model(past: [Bool], rows: [Row]) -> List<Figures> {
       average_held: rounded(held, 1 + sketch.other_days),
       required,
       held,
-      sources: origins
-        .chunks_by(from => from)
-        .map(run => Source { period: rows[run[0]].period(), cents: run.size }),
-      carried_in: origins.size,
+      sources,
+      carried_in,
       carried_out,
       shortfall,
       offense: if shortfall > 0 { offense } else { none },
@@ -157,8 +158,8 @@ fn model(past: [Bool], rows: [Row]) -> List<Figures> {
   figures
 }
 
-fn Report.deposits(self) -> policy.Deposits {
-  deposits_of(Money.units(@demand), Money.units(@savings))
+fn Report.deposits(self, scale: Int) -> policy.Deposits {
+  deposits_of(Money.units(scale * @demand), Money.units(scale * @savings))
 }
 
 fn Rules.terms(self) -> Terms {
@@ -196,11 +197,11 @@ fn History.policy(self) -> Policy {
 }
 
 fn Row.filing(self) -> Filing {
-  var holdings: List<Amount> = [Money.units(@sketch.first_balance)]
-  holdings.grow_by(@sketch.other_days, Money.units(@sketch.other_balance))
+  var holdings: List<Amount> = [Money.units(@scale * @sketch.first_balance)]
+  holdings.grow_by(@sketch.other_days, Money.units(@scale * @sketch.other_balance))
   Filing {
     period: day(@first_day),
-    deposits: @sketch.report.deposits(),
+    deposits: @sketch.report.deposits(@scale),
     holdings,
     paid: Paid {
       interest: Money.units(@sketch.interest_paid),
@@ -210,7 +211,7 @@ fn Row.filing(self) -> Filing {
 }
 
 fn Row.amendment(self, id: Str, report: Report) -> Amendment {
-  Amendment { id, period: day(@first_day), deposits: report.deposits() }
+  Amendment { id, period: day(@first_day), deposits: report.deposits(@scale) }
 }
 
 fn account_of(history: History, rows: [Row]) -> Account {

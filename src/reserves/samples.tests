@@ -12,14 +12,14 @@ pub fn span(first_day: Int, days: Int) -> Period {
   Period { start: day(first_day), end: day(first_day + days - 1) }
 }
 
-// For each 1,000 money-days, the penalties are 1, 2 and 3, and the interest is 0.10, or 0.01 on an
-// excess.
+// For each 1,000 money-days, the penalties are 1, 2 and 2.50, and the interest is 0.10, or 0.01 on
+// an excess.
 pub fn sample_terms() -> Terms {
   Terms {
     ratios: Map.of_pairs([("demand", 0.1), ("time", 0.05)]),
     carry_limit: 0.1,
     carry_periods: 2,
-    penalty_scale: [0.36, 0.72, 1.08],
+    penalty_scale: [0.36, 0.72, 0.9],
     lookback_periods: 3,
     required_interest: 0.036,
     excess_interest: 0.0036,

@@ -97,36 +97,36 @@ test "a statement is refused only once a figure that counts on its date is too l
   expect bank.statement(day(20)) fails :figures_too_large(_)
 }
 
-// Late interest of 1% a day.
-const daily_percent: AnnualRate = 3.6
+// Late interest of 0.1% a day.
+const late_rate: AnnualRate = 0.36
 
 test "late interest runs both ways from a period's last day, and isn't compounded" {
-  var bank = account_holding([900], daily_percent)
+  var bank = account_holding([900], late_rate)
   expect bank.statement(day(1_009)).lines[1]
-    == Line { date: day(1_009), entry: :late_interest, figures: figures_of(0, 0, -11) }
+    == Line { date: day(1_009), entry: :late_interest, figures: figures_of(0, 0, -1.1) }
 
-  bank.file(ten_day_policy(daily_percent), filing_of(1, 2_000))
+  bank.file(ten_day_policy(late_rate), filing_of(1, 2_000))
   bank.amend(amendment_of("a", 0, 9_000, 500))
 
-  // The bank owes 0.10 for 1,000 days, and is owed 0.10 for 990.
-  expect bank.statement(day(1_009)).balance == figures_of(0, 0, -0.01)
+  // The bank owes 0.10 for 1,050 days, and is owed 0.10 for 1,040.
+  expect bank.statement(day(1_059)).balance == figures_of(0, 0, -0.01)
 }
 
 test "each period's late interest is rounded by itself, at its own rate" {
   var bank = Account()
-  overpaid = Paid { interest: 1.1 }
-  for at, rate in [daily_percent, daily_percent, 0] {
+  overpaid = Paid { interest: 2 }
+  for at, rate in [late_rate, late_rate, 0] {
     bank.file(ten_day_policy(rate), Filing { ..filing_of(at, 1_000), paid: overpaid })
   }
 
   // These are 2.5 cents, 1.5 and none.
-  expect bank.statement(day(34)).balance == figures_of(0, -0.3, -0.05)
+  expect bank.statement(day(34)).balance == figures_of(0, -3, -0.05)
 }
 
 test "the largest correction at the highest rate, for the longest time, is refused" {
   most = Money.units(Int.max_value())
   first = Date { year: 0, month: 1, day: 1 }
-  terms = Terms { ..sample_terms(), late_interest: 360 }
+  terms = Terms { ..sample_terms(), late_interest: 1 }
   policy = Policy([Regime { terms, periods: [Period { start: first, end: first }] }])
   var bank = Account()
   bank.file(policy, Filing {
@@ -145,9 +145,9 @@ fn settlement_of(on_day: Int, net_to_bank: Money) -> Settlement {
 
 // A penalty of 1.00 is revealed on day 19, and paid that day with 10 days' late interest.
 fn settled_account() -> Account {
-  var bank = account_holding([1_000], daily_percent)
+  var bank = account_holding([1_000], late_rate)
   bank.amend(amendment_of("a", 0, 11_000, 19))
-  bank.settle_on(settlement_of(19, -1.1))
+  bank.settle_on(settlement_of(19, -1.01))
   bank
 }
 
@@ -157,9 +157,9 @@ test "a settlement follows its day's amendments, clears the balance and stops la
   printed = bank.statement(day(99))
   expect printed.lines[1..] == [
     Line { date: day(19), entry: effect_of("a", [0], []), figures: figures_of(-1, 0) },
-    Line { date: day(19), entry: :settlement, figures: figures_of(1, 0, 0.1) },
+    Line { date: day(19), entry: :settlement, figures: figures_of(1, 0, 0.01) },
     Line { date: day(20), entry: effect_of("b", [], []), figures: figures_of(0, 0) },
-    Line { date: day(99), entry: :late_interest, figures: figures_of(0, 0, -0.1) },
+    Line { date: day(99), entry: :late_interest, figures: figures_of(0, 0, -0.01) },
   ]
   expect printed.balance == figures_of(0, 0)
   expect bank.reassess()[0].paid == Paid { interest: 1, penalty: 1 }
@@ -179,11 +179,11 @@ test "an undo leaves what a settlement paid, which then earns late interest itse
   bank.undo("a")
   printed = bank.statement(day(49))
   expect printed.lines[1..] == [
-    Line { date: day(19), entry: :settlement, figures: figures_of(1, 0, 0.1) },
-    Line { date: day(49), entry: :late_interest, figures: figures_of(0, 0, 0.3) },
+    Line { date: day(19), entry: :settlement, figures: figures_of(1, 0, 0.01) },
+    Line { date: day(49), entry: :late_interest, figures: figures_of(0, 0, 0.03) },
   ]
 
-  bank.settle_on(settlement_of(49, 1.4))
+  bank.settle_on(settlement_of(49, 1.04))
   expect bank.statement(day(99)).balance == figures_of(0, 0)
   expect bank.reassess()[0].paid == Paid { interest: 1 }
 }
@@ -192,7 +192,8 @@ test "a settlement that's a cent out, or no later than the last, is refused and 
   var bank = settled_account()
   bank.amend(amendment_of("b", 0, 12_000, 29))
   before = (bank.statement(day(99)), bank.reassess())
-  expect bank.settle_on(settlement_of(29, each(-1.19, -1.21, 1.2))) fails :wrong_settlement(_, -1.2)
+  wrong = settlement_of(29, each(-1.01, -1.03, 1.02))
+  expect bank.settle_on(wrong) fails :wrong_settlement(_, -1.02)
   expect bank.settle_on(settlement_of(each(18, 19), 0)) fails :settlement_out_of_order(_, _)
   expect (bank.statement(day(99)), bank.reassess()) == before
 }
