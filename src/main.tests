@@ -758,3 +758,34 @@ test "a recorded breach that an undo takes away is warned of once, beside JSON" 
     expect result.stderr == "reserves: warning: {uncounted}\n"
   })
 }
+
+test "an annual rate above 1 is refused, and its field is named" with scenarios {
+  (good, bad, field) = each(
+    (`"required_interest": 0.0365`, `"required_interest": 3.65`, "required_interest"),
+    ("0.146", "1.00000001", "penalty_scale[2]"),
+  )
+  with_tool(() => {
+    expect run_command("", input: harbour([]).replace(good, bad))
+      == refusal("\"policy[0].terms.{field}\": must be from 0 to 1, as in 0.05 for 5%")
+  })
+}
+
+test "every annual rate may be exactly 1" with scenarios {
+  case = harbour([amendment("H-1", "2026-02-09", 1_030_000_000)])
+    .replace("0.0365, 0.073, 0.146", "1")
+    .replace("0.0365", "1")
+    .replace(`"excess_interest": 0`, `"excess_interest": 1`)
+  expected = """
+    Harbour Bank, statement on 2026-04-12
+
+    Date        Entry              Penalty      Interest  Late interest           Net  Breaches
+                as filed        -92,390.41  7,320,120.55           0.00  7,227,730.14
+    2026-02-09  amendment H-1   -38,356.16          0.00           0.00    -38,356.16  new 2026-01-19
+    2026-04-12  late interest         0.00          0.00   1,594,023.42  1,594,023.42
+    2026-04-12  balance        -130,746.57  7,320,120.55   1,594,023.42  8,783,397.40
+
+    The bank is owed 8,783,397.40.
+
+    """
+  with_tool(() => expect_output("--statement 2026-04-12", case, expected))
+}
