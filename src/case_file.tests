@@ -1,6 +1,7 @@
 import tasks
 
 const island: Str = embed "../examples/island.json"
+const settled: Str = embed "../examples/settled.json"
 
 fn Case.nets(self) -> List<Text> {
   @accounts.map((name, bank) => "{name} {reserves.totals(bank.reassess()).net_to_bank}")
@@ -55,4 +56,24 @@ test "a damaged file is refused or assessed, with no panic or hang" (at: u16, ne
   _ = tasks.isolated(limits: tasks.Limits { cpu: :total(1s), memory: 1 << 28 }, () => {
     Case.read(source).nets().size catch _ { 0 }
   })
+}
+
+// From -1 to 4.
+type RateUnits = Int where -100_000_000 <= it <= 400_000_000
+
+test "each annual rate is accepted just from 0 to 1, or else is named" (drawn: RateUnits) {
+  rate = reserves.Rate.units(each(Int(drawn), 0, 100_000_000, 100_000_001))
+  field = each("penalty_scale", "required_interest", "excess_interest", "late_interest")
+  parsed = json.parse(settled)
+  was = parsed.at("policy").item(0).at("terms").at(field).json()
+  now = if field == "penalty_scale" { "[{rate}]" } else { "{rate}" }
+  regimes = parsed.at("policy").json().replace("\"{field}\":{was}", "\"{field}\":{now}")
+  reason = {
+    _ = Case.read("\{\"policy\":{regimes},\"banks\":[]}")
+    ""
+  } catch e {
+    "{e}"
+  }
+
+  if 0 <= rate <= 1 { expect reason == "" } else { expect reason.contains(field) }
 }

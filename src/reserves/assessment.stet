@@ -77,6 +77,9 @@ pub fn assess(history: [Position]) -> List<Finding> {
   // Each period's figures follow from its position, and its offense from these same findings.
   claim every at in 0..result.size { is_fair(result[at], history[at], result[..at]) }
 
+  // No terms can make interest or a penalty more than 100% a year of what it's on.
+  claim every at in 0..result.size { is_plausible(result[at], history[at].terms.value) }
+
   var findings = List<Finding>(), carryover = Carryover()
   for at, position in history {
     invariant findings.size == at

@@ -86,6 +86,15 @@ spec fn pays_by_the_scale(finding: Finding, position: Position, earlier: [Findin
     and is_nearest(breach.penalty, charged, rate_units * terms.days_in_year)
 }
 
+spec fn is_plausible(finding: Finding, terms: Terms) -> Bool {
+  finding.interest.units <= money.rounded(finding.held.units, terms.days_in_year)
+    and if finding.breach is some(breach) {
+      breach.penalty.units <= money.rounded(breach.shortfall.units, terms.days_in_year)
+    } else {
+      true
+    }
+}
+
 // A finding depends on nothing that comes after its period.
 pub proof fn later_periods_are_ignored(one: [Position], other: [Position], count: Size) {
   require count <= one.size, count <= other.size
