@@ -76,7 +76,7 @@ None.
 ### What's refused
 - A negative balance or rate. An overdrawn day is entered as 0, since an overdraft is a loan that's
   charged elsewhere.
-- A penalty scale that falls, and annual rates above 100% a day.
+- A penalty scale that falls.
 - A report that doesn't list exactly the categories that have ratios, with 0 for an empty one.
 - A recorded breach on a date that starts no period in the policy. In the library, also a first
   filing whose own policy lacks an earlier recorded period, since the lookback can't be counted.

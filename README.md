@@ -32,6 +32,10 @@ each with its consecutive `periods` and their `terms`:
 | `late_interest` | The annual rate on a correction while it's open, in either direction. 0 if left out |
 | `days_in_year` | What annual rates are divided by, from 360 to 366 |
 
+An annual rate above 1 is refused, in the penalty scale and in all three interest rates, since it's
+likely to be a percentage. The library's `AnnualRate` has the same limit. **0.5 typed for 0.5% can't
+be caught,** and is read as 50%.
+
 Each bank has a `name` and a filing for each of its periods, in order. A filing has the period's
 first day, the average `deposits` as first reported, the `holdings` for every day, and the interest
 and penalty `paid`. A `penalty` that's left out counts as 0. **Enter an overdrawn day as 0,** since

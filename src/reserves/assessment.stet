@@ -167,5 +167,5 @@ fn breach_of(shortfall: Volume, position: Position, earlier: [Finding]) -> Breac
 // Turns money-days times an annual rate, both in their units, into money.
 fn accrued(product: i128, terms: Terms) -> Amount {
   money.nearest_cent(product, rate_units * terms.days_in_year)
-    else panic("an AnnualRate is at most 100% a day")
+    else panic("an AnnualRate is at most 100% a year")
 }

@@ -8,7 +8,7 @@ import ./policy { Terms }
 internal fn late_cents(cent_days: i128, terms: Terms) -> i128 {
   claim result == accrued(cent_days, terms)
 
-  // What's open is below 2^65 cents, the days below 2^22 and a rate below 2^36, so this fits.
+  // What's open is below 2^65 cents, the days below 2^22 and a rate below 2^27, so this fits.
   product = cent_days.abs() * terms.late_interest.units
   year = rate_units * terms.days_in_year
   cents = (2 * product + year) / (2 * year)

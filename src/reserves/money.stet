@@ -12,9 +12,8 @@ pub type Volume = MoneyDays where it >= 0
 pub type Rate = Decimal(8)
 pub type Share = Rate where 0 <= it <= 1, "must be from 0 to 1"
 
-// 360 is 100% a day. Up to there, a charge is never more than the money-days that it's charged on,
-// so it always fits in an Amount.
-pub type AnnualRate = Rate where 0 <= it <= 360, "must be from 0 to 360"
+// A higher rate is likely to be a percentage that was typed for a fraction.
+pub type AnnualRate = Rate where 0 <= it <= 1, "must be from 0 to 1, as in 0.05 for 5%"
 pub type DaysInYear = Int where 360 <= it <= 366
 
 // The units of a Rate in 100%.
