@@ -368,10 +368,15 @@ test "a wrong settlement, or a date that breaks a rule, is refused" with scenari
   first = amendment("H-1", "2026-02-09", 1_010_000_000)
   undated = first.replace(`,"received":"2026-02-09"`, "")
   paid = settlement("2026-03-03", "703.57")
+  late = settlement("2026-03-05", "-2804.97")
   (case, message) = each(
     (
       harbour([first], [settlement("2026-03-03", "700.00")]),
-      "the settlement on 2026-03-03 needs a net_to_bank of 703.57",
+      "the settlement on 2026-03-03 paid 700.00, but the balance on that date is 703.57",
+    ),
+    (
+      harbour([amendment("H-1", "2026-02-09", 1_030_000_000)], [late]),
+      "the settlement on 2026-03-05 paid -2804.97, but the balance on that date is -2805.53",
     ),
     (
       harbour([first], [paid, settlement("2026-03-03", "0")]),
@@ -633,8 +638,9 @@ test "recorded breaches still count after an undo" with scenarios {
 
 test "a settlement that leaves out recorded breaches is refused" with scenarios {
   with_tool(() => {
-    expect run_command("", input: listed_and_settled("-2804.97"))
-      == refusal("Harbour Bank: the settlement on 2026-03-03 needs a net_to_bank of -7720.65")
+    expect run_command("", input: listed_and_settled("-2804.97")) == refusal(
+      "Harbour Bank: the settlement on 2026-03-03 paid -2804.97, but the balance on that date is -7720.65"
+    )
   })
 }
 
