@@ -170,9 +170,11 @@ def draw_case(rng):
             continue
 
         net = paid["net_to_bank"]
-        bank["settlements"][-1]["net_to_bank"] = net + Fraction(rng.choice([-1, 1]), 100)
-        right = figure(net).replace(",", "")
-        expect_refusal(case, [], f"Harbour: the settlement on {day} needs a net_to_bank of {right}")
+        for wrong in {net + Fraction(rng.choice([-1, 1]), 100), -net} - {net}:
+            bank["settlements"][-1]["net_to_bank"] = wrong
+            given, right = (figure(amount).replace(",", "") for amount in (wrong, net))
+            expect_refusal(case, [], f"Harbour: the settlement on {day} paid {given}, "
+                                     f"but the balance on that date is {right}")
         bank["settlements"][-1]["net_to_bank"] = net
         settlements.append(settled)
     return case, calendar, periods, settlements, dates + [later(last, 30)]
