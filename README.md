@@ -46,8 +46,7 @@ order, such as `["2025-12-29", "2025-12-08"]`. Each has to start a period in the
 the policy back to the oldest. One from before the bank's first filing gets no row, but counts in
 the offense number of each period whose lookback reaches it, as filed and as revised. **A period
 that the bank has filed counts by its own finding, listed or not.** So it never counts twice, and
-doesn't count while it's compliant, as when an amendment has cleared it. If the list changes what a
-settlement should have paid, the case is refused, as for any wrong amount.
+doesn't count while it's compliant, as when an amendment has cleared it.
 
 Each of a bank's `amendments` replaces one period's whole report, and the last one that's listed for
 a period wins. It may have a `received` date, after its period's last day. Down the list, those
@@ -55,10 +54,13 @@ dates never fall.
 
 Once the corrections have been paid, add to the bank's `settlements`, and leave `paid` as it is.
 Each has a `date`, later than the one before, and a `net_to_bank`, which is negative if the bank
-paid. That has to be exactly the statement's balance on that date, or the case is refused with the
-right amount. The report adds settled penalties and interest to the paid figures, and never shows
-late interest. A bank with an undated amendment can have no settlement or statement, so update its
-`paid` by hand.
+paid. That has to be exactly the statement's balance on that date, or the case is refused. The
+report adds settled penalties and interest to the paid figures, and never shows late interest. A bank
+with an undated amendment can have no settlement or statement, so update its `paid` by hand.
+
+**Date a settlement as the statement that it pays,** even if the money arrives later, and **never
+enter an amount that wasn't paid.** A case can't take a change to its holdings or register that
+alters a settled amount: it's refused.
 
 **File every period that has ended before you record a settlement.** A filing has no date, so it
 counts from the day after its period ends. If it's added later and changes what the settlement should

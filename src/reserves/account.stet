@@ -92,7 +92,7 @@ pub type Refusal =
   | filed_after_settlement(start: Date, settled: Date)
   | amended_after_settlement(id: Text, settled: Date)
   | settlement_out_of_order(date: Date, previous: Date)
-  | wrong_settlement(date: Date, open: Money)
+  | wrong_settlement(date: Date, paid: Money, open: Money)
   | undated_amendments(List<Text>)
   | undated_settlement
   | figures_too_large(Date)
@@ -120,7 +120,8 @@ pub Refusal is Shown {
         "amendment \"{id}\" had to be made before the settlement on {settled}"
       :settlement_out_of_order(date, previous) =>
         "the settlement on {date} has to be later than the one before it, on {previous}"
-      :wrong_settlement(date, open) => "the settlement on {date} needs a net_to_bank of {open}"
+      :wrong_settlement(date, paid, open) =>
+        "the settlement on {date} paid {paid}, but the balance on that date is {open}"
       :undated_amendments(ids) => {
         quoted = ids.map(id => "\"{id}\"").join(", ")
         "a statement or a dated settlement needs a received date for amendment {quoted}"

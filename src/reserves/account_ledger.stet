@@ -72,7 +72,9 @@ pub fn Account.settle_on(edit self, settlement: Settlement) fails Refusal {
   ledger = @ledger_on(date)
   findings = ledger.findings()
   open = ledger.balance(findings) else fail :figures_too_large(date)
-  if settlement.net_to_bank != open.net_to_bank { fail :wrong_settlement(date, open.net_to_bank) }
+  if settlement.net_to_bank != open.net_to_bank {
+    fail :wrong_settlement(date, settlement.net_to_bank, open.net_to_bank)
+  }
 
   var payments = List<Payment>()
   for at, finding in findings {

@@ -193,7 +193,7 @@ test "a settlement that's a cent out, or no later than the last, is refused and 
   bank.amend(amendment_of("b", 0, 12_000, 29))
   before = (bank.statement(day(99)), bank.reassess())
   wrong = settlement_of(29, each(-1.01, -1.03, 1.02))
-  expect bank.settle_on(wrong) fails :wrong_settlement(_, -1.02)
+  expect bank.settle_on(wrong) fails :wrong_settlement(_, _, -1.02)
   expect bank.settle_on(settlement_of(each(18, 19), 0)) fails :settlement_out_of_order(_, _)
   expect (bank.statement(day(99)), bank.reassess()) == before
 }
