@@ -34,12 +34,13 @@ def make_case(banks, periods, days, reach):
     return {"policy": [{"terms": terms, "periods": calendar}], "banks": records}
 
 
-def run(*arguments):
+def run(*arguments, warnings=0):
     began = time.monotonic()
     command = [os.environ["PROGRAM"], "case.json", *arguments]
-    output = subprocess.run(command, check=True, stdout=subprocess.PIPE, text=True).stdout
+    result = subprocess.run(command, check=True, capture_output=True, text=True)
     print(f"  {' '.join(arguments) or 'text'}: {time.monotonic() - began:.1f} s")
-    return output
+    assert len(result.stderr.splitlines()) == warnings
+    return result.stdout
 
 
 def check(banks, periods, days):
@@ -97,7 +98,23 @@ def check_recorded_breaches(periods):
     assert run().count(f"breach, offense {periods // 2 + 1}\n") == periods // 2
 
 
+def check_warnings(periods):
+    print(f"{periods} periods of 1 day, all but the first and last of which are filed and on record")
+    case = make_case(1, periods, 1, reach=periods)
+    [bank] = case["banks"]
+    bank["filings"], bank["amendments"] = bank["filings"][1:-1], []
+    bank["recorded_breaches"] = [filing["period"] for filing in bank["filings"]]
+    for filing in bank["filings"]:
+        filing["deposits"] = {"demand": 1_100_000}
+    with open("case.json", "w") as file:
+        json.dump(case, file)
+
+    # Each period after the first is compliant, or in breach within the first's reach, or unfiled.
+    run("--statement", "2070-01-01", warnings=periods - 1)
+
+
 check(banks=30, periods=2600, days=14)
 check(banks=1, periods=36500, days=1)
 check_statement(periods=2600, days=14)
 check_recorded_breaches(periods=36500)
+check_warnings(periods=36500)

@@ -17,7 +17,9 @@ pub Warning is Shown {
 }
 
 // The warnings that go with `reassess`.
-pub fn Account.warnings(self) -> List<Warning> { @warnings_about(@findings()) }
+pub fn Account.warnings(self) -> List<Warning> {
+  if @may_doubt_findings() { @warnings_about(@findings()) } else { [] }
+}
 
 // The warnings that go with the statement on this date. Give it the latest policy, since only a
 // period that's in it can be found missing.
@@ -28,7 +30,16 @@ pub fn Account.statement_warnings(self, policy: Policy, date: Date) -> List<Warn
     warnings.push(:unfiled_period(next.start))
   }
 
-  warnings + @warnings_about(@ledger_on(date).findings())
+  if @may_doubt_findings() {
+    warnings.append(@warnings_about(@ledger_on(date).findings()))
+  }
+
+  warnings
+}
+
+// This saves reassessing a bank whose findings can't be warned of.
+fn Account.may_doubt_findings(self) -> Bool {
+  @unknown_surplus_reach > 0 or not @recorded_breaches.is_empty()
 }
 
 // The findings have to start with the first filing's.

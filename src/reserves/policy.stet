@@ -129,9 +129,9 @@ internal fn Policy.period_after(self, last: Period?) -> Period? {
 internal fn Policy.surplus_reach(self, first: Scheduled, breaches: Set<Date>) -> Size {
   var reach = 0
   for start, earlier in @calendar {
-    if start >= first.period.start { break }
-    if earlier.terms.carry_limit == 0 or breaches.has(start) { continue }
-    reach = max(reach, earlier.number + earlier.terms.carry_periods + 1 - first.number)
+    if earlier.number >= first.number { break }
+    lasts = earlier.number + earlier.terms.carry_periods + 1 - first.number
+    if lasts > reach and earlier.terms.carry_limit > 0 and not breaches.has(start) { reach = lasts }
   }
 
   reach
