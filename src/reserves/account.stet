@@ -63,6 +63,7 @@ pub type Account {
 
   claim every method { identical(@recorded_breaches, old @recorded_breaches) }
   claim every method except [file] { @periods_back == old @periods_back }
+  claim every method except [file] { @unknown_surplus_reach == old @unknown_surplus_reach }
   claim every method { @first_paid[..(old @first_paid).size] == old @first_paid }
   claim every method except [settle, settle_on] { @paid[..(old @paid).size] == old @paid }
 
@@ -185,6 +186,13 @@ pub fn Account.file(edit self, policy: Policy, filing: Filing) fails Refusal {
   }
 
   claim if (old self).looks_back_by(policy) { @looks_back_by(policy) }
+  claim if succeeds and (old @filed).is_empty() {
+    every at: Size {
+      (at < @unknown_surplus_reach) == policy.could_carry_to(at, filing.period, @recorded_breaches)
+    }
+  } else {
+    @unknown_surplus_reach == old @unknown_surplus_reach
+  }
 
   scheduled = policy.period_starting(filing.period) else fail :not_in_calendar(filing.period)
   period = scheduled.period

@@ -153,12 +153,31 @@ spec fn in_effect(filed: Position, revisions: [Revision], at: Int) -> Volume {
   }
 }
 
+// Says that the policy's next period after the last filing starts here, and ended before the date.
+spec fn Account.is_overdue(self, start: Date, policy: Policy, date: Date) -> Bool {
+  period = policy.period_starting(start)?.period else return false
+  policy.is_next(period, @filed.last()?.period) and period.end < date
+}
+
+// Says that these findings are a reason for the warning.
+spec fn Account.calls_for(self, warning: Warning, findings: [Finding]) -> Bool {
+  any at, finding in findings {
+    start = finding.period.start
+    if finding.breach is none {
+      @recorded_breaches.has(start) and warning == :recorded_but_compliant(start)
+    } else {
+      at < @unknown_surplus_reach and warning == :might_be_covered(start)
+    }
+  }
+}
+
 // Says that this account has the other's filings and amendments, apart from one amendment. It
 // may also lack the other's latest dated settlements.
 pub spec fn Account.lacks_only(self, id: Str, other: Account) -> Bool {
   identical(@filed, other.filed)
     and identical(@recorded_breaches, other.recorded_breaches)
     and @periods_back == other.periods_back
+    and @unknown_surplus_reach == other.unknown_surplus_reach
     and @first_paid == other.first_paid
     and @revisions == without(other.revisions, id)
     and @settlements.is_prefix_of(other.settlements)

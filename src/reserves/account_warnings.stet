@@ -18,12 +18,28 @@ pub Warning is Shown {
 
 // The warnings that go with `reassess`.
 pub fn Account.warnings(self) -> List<Warning> {
+  claim never panics
+  claim every warning: Warning { result.has(warning) == @calls_for(warning, @findings()) }
+
   if @may_doubt_findings() { @warnings_about(@findings()) } else { [] }
 }
 
 // The warnings that go with the statement on this date. Give it the latest policy, since only a
 // period that's in it can be found missing.
 pub fn Account.statement_warnings(self, policy: Policy, date: Date) -> List<Warning> fails Refusal {
+  claim never panics
+  claim succeeds == @is_dated()
+  claim if succeeds {
+    every warning: Warning {
+      result.has(warning)
+        == if warning is :unfiled_period(start) {
+          @is_overdue(start, policy, date)
+        } else {
+          @calls_for(warning, @ledger_on(date).findings())
+        }
+    }
+  }
+
   @check_dated()
   var warnings = List<Warning>()
   if policy.period_after(@filed.last()?.period) is some(next) and next.end < date {
@@ -44,16 +60,14 @@ fn Account.may_doubt_findings(self) -> Bool {
 
 // The findings have to start with the first filing's.
 fn Account.warnings_about(self, findings: [Finding]) -> List<Warning> {
-  var warnings = List<Warning>()
-  for finding in findings.first_items(@unknown_surplus_reach) {
-    if finding.breach is not none { warnings.push(:might_be_covered(finding.period.start)) }
-  }
+  claim every warning: Warning { result.has(warning) == @calls_for(warning, findings) }
 
-  for finding in findings {
-    if finding.breach is none and @recorded_breaches.has(finding.period.start) {
-      warnings.push(:recorded_but_compliant(finding.period.start))
-    }
-  }
+  doubtful =
+    findings.first_items(@unknown_surplus_reach).filter(finding => finding.breach is not none)
+  uncounted = findings.filter(finding => {
+    finding.breach is none and @recorded_breaches.has(finding.period.start)
+  })
 
-  warnings
+  doubtful.map(finding => Warning.might_be_covered(finding.period.start))
+    + uncounted.map(finding => Warning.recorded_but_compliant(finding.period.start))
 }

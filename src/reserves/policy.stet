@@ -45,6 +45,7 @@ internal data Scheduled { number: Size, period: Period, terms: Frozen<Terms> }
 pub type Policy { calendar: Map<Date, Scheduled> }
   claim every start, scheduled in @calendar { scheduled.period.start == start }
   claim is_numbered(@calendar)
+  claim is_oldest_first(@calendar)
 
 pub data BrokenCalendar { previous_end: Date, start: Date }
 
@@ -75,6 +76,7 @@ pub fn Policy.new(regimes: [Regime]) -> Policy fails BrokenCalendar {
   for done, regime in regimes {
     invariant has_reached(calendar, last_end, periods_of(regimes[..done]))
     invariant is_numbered(calendar) and ends_with_last_number(calendar, last_end)
+    invariant is_oldest_first(calendar)
     invariant every earlier in regimes[..done] {
       schedules(calendar, earlier.periods, earlier.terms)
     }
@@ -83,6 +85,7 @@ pub fn Policy.new(regimes: [Regime]) -> Policy fails BrokenCalendar {
     for at, period in regime.periods {
       invariant has_reached(calendar, last_end, periods_of(regimes[..done]) + regime.periods[..at])
       invariant is_numbered(calendar) and ends_with_last_number(calendar, last_end)
+      invariant is_oldest_first(calendar)
       invariant every earlier in regimes[..done] {
         schedules(calendar, earlier.periods, earlier.terms)
       }
@@ -117,6 +120,8 @@ internal fn Policy.period_starting(self, start: Date) -> Scheduled? {
 
 // The first period that starts after this one has ended. With none given, it's the first of all.
 internal fn Policy.period_after(self, last: Period?) -> Period? {
+  claim every period: Period { (result == period) == @is_next(period, last) }
+
   for start, scheduled in @calendar {
     if last is some(period) and start <= period.end { continue }
     return scheduled.period
@@ -127,8 +132,21 @@ internal fn Policy.period_after(self, last: Period?) -> Period? {
 
 // How many periods, from `first` on, could use a surplus from before it. A breach leaves none.
 internal fn Policy.surplus_reach(self, first: Scheduled, breaches: Set<Date>) -> Size {
+  proved require identical(@period_starting(first.period.start), some(first))
+
+  claim never panics
+  claim every at: Size {
+    (at < result) == @could_carry_to(at, first.period.start, breaches)
+  }
+
   var reach = 0
   for start, earlier in @calendar {
+    invariant reach == 0
+      or any done, _ in @calendar { @could_carry(done, reach - 1, first.period.start, breaches) }
+    invariant every done, _ in @calendar {
+      _rest.has(done) or not @could_carry(done, reach, first.period.start, breaches)
+    }
+
     if earlier.number >= first.number { break }
     lasts = earlier.number + earlier.terms.carry_periods + 1 - first.number
     if lasts > reach and earlier.terms.carry_limit > 0 and not breaches.has(start) { reach = lasts }

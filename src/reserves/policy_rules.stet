@@ -51,6 +51,41 @@ spec fn ends_with_last_number(calendar: Map<Date, Scheduled>, last_end: Date?) -
   }
 }
 
+spec fn is_oldest_first(calendar: Map<Date, Scheduled>) -> Bool {
+  entries = calendar.entry_list()
+  every later in 0..entries.size {
+    entries[later].value.number == later and every earlier in 0..later {
+      time.epoch_day(entries[earlier].key) < time.epoch_day(entries[later].key)
+    }
+  }
+}
+
+// Says that this is the policy's earliest period after `last`, or its earliest of all.
+pub spec fn Policy.is_next(self, period: Period, last: Period?) -> Bool {
+  @calendar.get(period.start)?.period == period
+    and is_after(period.start, last)
+    and every start, _ in @calendar {
+      if is_after(start, last) { period.start <= start }
+    }
+}
+
+spec fn is_after(start: Date, last: Period?) -> Bool {
+  if last is some(period) { period.end < start } else { true }
+}
+
+// Says that a period before `first` could have left a surplus for the one `at` periods after it.
+pub spec fn Policy.could_carry_to(self, at: Int, first: Date, breaches: Set<Date>) -> Bool {
+  any start, _ in @calendar { @could_carry(start, at, first, breaches) }
+}
+
+spec fn Policy.could_carry(self, start: Date, at: Int, first: Date, breaches: Set<Date>) -> Bool {
+  earlier = @calendar.get(start) else return false
+  start < first
+    and not breaches.has(start)
+    and earlier.terms.carry_limit != 0
+    and @periods_between(start, first) + at <= earlier.terms.carry_periods
+}
+
 // How many of the policy's periods one is after another, given their first days.
 pub spec fn Policy.periods_between(self, earlier: Date, later: Date) -> Int {
   (@calendar.get(later)?.number else 0) - (@calendar.get(earlier)?.number else 0)
