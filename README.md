@@ -91,9 +91,9 @@ Settlements are checked and paid before any `--undo`, and stay as they were. An 
 loses its line, and everything else is worked out without it.
 
 ### Warnings
-A figure is only as good as the records behind it. Where those look incomplete, the command writes a
-line on standard error that begins `reserves: warning: BANK: `, with or without `--json`. The output
-is the same, and the exit code stays 0. A refused run prints only its refusal.
+A figure is only as good as the records behind it. Where those have a gap or disagree, the command
+writes a line on standard error that begins `reserves: warning: BANK: `, with or without `--json`.
+The output is the same, and the exit code stays 0. A refused run prints only its refusal.
 
 1. **`period DATE has ended and isn't filed`** comes once with a statement, if the policy's next
    period after the bank's last filing ended before the statement's date. For a bank with no
@@ -149,6 +149,7 @@ fn main() {
   bank.amend(Amendment { id: "A", period: start, deposits, received })
   Console.print("{reserves.totals(bank.reassess()).net_to_bank}")  // -7.00
   Console.print("{bank.statement(received).balance.net_to_bank}")  // -7.07
+  for warning in bank.statement_warnings(policy, received) { Console.print("{warning}") }  // none
   bank.settle_on(Settlement { date: received, net_to_bank: -7.07 })
   bank.undo("A")
   Console.print("{reserves.totals(bank.reassess()).net_to_bank}")  // 7.00
@@ -192,17 +193,18 @@ history as it's given, so a surplus from before a bank's first filing doesn't co
 - **Carryover.** A period carries out its surplus, up to its limit. That's used once, only after it
   was earned, and within its allowed periods. The surplus that lapses soonest is spent first, and in
   a tie, the oldest.
-- **Breaches.** A bank that held enough is never in breach. One that didn't is in breach only if it's
-  still short after spending all the surplus that it can use. The surplus carried in and the
+- **Breaches.** A bank that held enough is never in breach. One that didn't is in breach only if
+  it's still short after spending all the surplus that it can use. The surplus carried in and the
   shortfall make up exactly what wasn't held. Penalties and interest are the exact amounts, rounded
-  to the nearest cent.
+  to the nearest cent. Apart from that rounding, neither is ever more than 100% a year of the
+  shortfall or the holdings.
 - **Repeat offenses.** An offense's number and rate come from the breaches within its lookback, each
   counted once. A filed period counts by its own finding, so a cleared breach stops counting. A
   period before the first filing counts if it's a recorded breach, both as filed and as revised.\*
 - **Recorded breaches.** A list is accepted exactly when each date starts a period, and no call
-  changes it. In an account with no dated settlement, the list affects only offense numbers, rates
-  and penalties, and only where a lookback reaches an entry from before the first filing. It doesn't
-  change which filings, amendments and undos are accepted.\*
+  changes it. In an account with no dated settlement, the only figures that it affects are offense
+  numbers, rates and penalties, and only where a lookback reaches an entry from before the first
+  filing. It doesn't change which filings, amendments and undos are accepted.\*
 - **Undo.** After any number of accepted filings, settlements and other amendments or undos, undoing
   an amendment gives the findings that they would have given without it. If nothing was settled in
   between, the whole account is the same, and so are its statements. An undo only removes the
@@ -223,8 +225,12 @@ history as it's given, so a surplus from before a bank's first filing doesn't co
   and its amount is the balance on its date, whose figures have to fit in 64-bit cents. It pays each
   counted period's open correction, and nothing for any other. Right after it, every balance on its
   date is zero.
-- **No panics** in making a policy, or in `with_recorded_breaches`, `file`, `amend`, `undo`, `settle`,
-  `reassess` or `totals`. That doesn't cover running out of memory.
+- **Warnings.** The library gives each of the three exactly when its rule above says so. For 2, the
+  policy is the one that came with the first filing. For a statement, that the findings behind 2 and
+  3 are the right ones for its date is only tested.
+- **No panics** in making a policy, or in `with_recorded_breaches`, `file`, `amend`, `undo`,
+  `settle`, `reassess`, `totals`, `warnings` or `statement_warnings`. That doesn't cover running out
+  of memory.
 
 \* How recorded breaches count, and what they affect, is proved for an account that's opened and filed
 with the same `Policy`. That may have several regimes.
@@ -244,11 +250,16 @@ The claims are at the top of their functions, and those that span several calls 
 - Reading a case, finding the bank that `--undo` means, and the reports and statements. Every figure
   that they print is compared with a separate model, on generated cases with amounts up to near the
   limit.
+- That warnings come once each and in order, their wording, and that the command prints just those.
+  On the generated cases, all of standard error is compared with the model.
 - The exit codes, and which reason a refusal gives and its wording, by examples.
 - Size: a script checks the answers for 30 banks with a century of two-week periods, and for one
   with a century of daily periods. Those have been measured at about 1 and 3 seconds, but no test
   limits the time. At worst, it grows with the square of one bank's periods and amendments. It
   also checks a century of daily periods that are all recorded breaches, measured at under a second.
+- Warnings take one more reassessment of a bank that has recorded breaches or starts late. The
+  script counts them for a century of daily periods that each have one. A report of such a case,
+  with 18,250 amendments, was measured at 5 seconds.
 - Each settlement, and each amendment on a statement, takes one more reassessment of its bank. The
   script checks a statement of a century of two-week periods, with 1,300 amendments and 111
   settlements, in about 2 seconds. One of 36,500 daily periods with a 30-day lookback, 18,250
