@@ -237,7 +237,7 @@ with the same `Policy`. That may have several regimes.
 
 The claims are at the top of their functions, and those that span several calls are in
 [proved.stet](src/reserves/proved.stet), [ledger_rules.stet](src/reserves/ledger_rules.stet) and
-[recorded_rules.stet](src/reserves/recorded_rules.stet).
+[prehistory_rules.stet](src/reserves/prehistory_rules.stet).
 
 ## What's only tested
 - That a statement's "as filed" line and each amendment's line have the right amounts, and that its

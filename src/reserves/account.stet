@@ -1,6 +1,6 @@
 // One bank's reserve account. What was first filed is never overwritten and no finding is stored,
 // so undoing an amendment only has to forget it.
-part account_ledger, account_rules, account_warnings, ledger_rules, recorded_rules
+part account_ledger, account_rules, account_warnings, ledger_rules, prehistory, prehistory_rules
 
 import json { Json }
 import time { Date }
@@ -36,11 +36,7 @@ data Revision { id: Text, at: Size, required: Volume, received: Date? }
 
 // `filed`, `first_paid` and `paid` have an item for each period.
 pub type Account {
-  recorded_breaches: Set<Date>,
-  // For each of those that's before the first filing, how many periods before. That filing sets it.
-  periods_back: List<Int>,
-  // How many periods could use a surplus from before the first filing, which sets this too.
-  unknown_surplus_reach: Size,
+  prehistory: Prehistory,
   filed: List<Position>,
   first_paid: List<Paid>,  // As each filing gave it.
   paid: List<Paid>,        // With every settlement added.
@@ -61,9 +57,10 @@ pub type Account {
     @filed.size >= (old @filed).size and identical(@filed[..(old @filed).size], (old @filed)[..])
   }
 
-  claim every method { identical(@recorded_breaches, old @recorded_breaches) }
-  claim every method except [file] { @periods_back == old @periods_back }
-  claim every method except [file] { @unknown_surplus_reach == old @unknown_surplus_reach }
+  claim every method {
+    identical(@prehistory.recorded_breaches, old @prehistory.recorded_breaches)
+  }
+  claim every method except [file] { identical(@prehistory, old @prehistory) }
   claim every method { @first_paid[..(old @first_paid).size] == old @first_paid }
   claim every method except [settle, settle_on] { @paid[..(old @paid).size] == old @paid }
 
@@ -136,12 +133,10 @@ pub Refusal is Shown {
 pub fn Account.new() -> Account {
   claim result.filed.is_empty()
   claim every id: Text { not result.has_amendment(id) }
-  claim result.recorded_breaches.is_empty()
+  claim result.prehistory.recorded_breaches.is_empty()
 
   Account {
-    recorded_breaches: Set(),
-    periods_back: [],
-    unknown_surplus_reach: 0,
+    prehistory: Prehistory {},
     filed: [],
     first_paid: [],
     paid: [],
@@ -157,15 +152,16 @@ pub fn Account.with_recorded_breaches(policy: Policy, starts: [Date]) -> Account
   claim never panics
   claim succeeds == starts.all(start => policy.period_starting(start) is not none)
   claim if succeeds {
-    identical(result, Account { ..Account(), recorded_breaches: result.recorded_breaches })
-      and every start: Date { result.recorded_breaches.has(start) == starts.has(start) }
+    prehistory = Prehistory { recorded_breaches: result.prehistory.recorded_breaches }
+    identical(result, Account { ..Account(), prehistory })
+      and every start: Date { result.has_recorded(start) == starts.has(start) }
   }
 
   for start in starts {
     if policy.period_starting(start) is none { fail :breach_not_in_calendar(start) }
   }
 
-  Account { ..Account(), recorded_breaches: Set.of(starts) }
+  Account { ..Account(), prehistory: Prehistory { recorded_breaches: Set.of(starts) } }
 }
 
 // Adds the bank's next period. Its first may be any in the calendar.
@@ -174,7 +170,8 @@ pub fn Account.file(edit self, policy: Policy, filing: Filing) fails Refusal {
   claim succeeds
     == (can_file(old @filed, policy, filing)
       and is_filed_in_time(policy, filing, @settlements)
-      and ((old @filed).size > 0 or can_look_back(policy, filing.period, @recorded_breaches)))
+      and ((old @filed).size > 0
+        or are_scheduled_before(policy, filing.period, @prehistory.recorded_breaches)))
   claim if fails { identical(self, old self) }
   claim @revisions == old @revisions
   claim if succeeds { @paid == old @paid + [filing.paid] }
@@ -185,13 +182,11 @@ pub fn Account.file(edit self, policy: Policy, filing: Filing) fails Refusal {
       and is_as_filed(added, policy, filing)
   }
 
-  claim if (old self).looks_back_by(policy) { @looks_back_by(policy) }
+  claim if (old self).has_right_priors(policy) { @has_right_priors(policy) }
   claim if succeeds and (old @filed).is_empty() {
-    every at: Size {
-      (at < @unknown_surplus_reach) == policy.could_carry_to(at, filing.period, @recorded_breaches)
-    }
+    @prehistory.has_right_carryover(policy, filing.period)
   } else {
-    @unknown_surplus_reach == old @unknown_surplus_reach
+    identical(@prehistory, old @prehistory)
   }
 
   scheduled = policy.period_starting(filing.period) else fail :not_in_calendar(filing.period)
@@ -209,40 +204,12 @@ pub fn Account.file(edit self, policy: Policy, filing: Filing) fails Refusal {
 
   held = total_held(filing.holdings) else fail :holdings_too_large(period.start)
   required = total_required(period, scheduled.terms.value, filing.deposits)
-  if @filed.is_empty() {
-    @periods_back = count_back(policy, scheduled, @recorded_breaches)
-    @unknown_surplus_reach = policy.surplus_reach(scheduled, @recorded_breaches)
-  }
+  if @filed.is_empty() { @prehistory.end_at(policy, scheduled) }
 
-  reach = scheduled.terms.lookback_periods - @filed.size
-  prior_breaches = @periods_back.count(back => back <= reach)
+  prior_breaches = @prehistory.prior_breaches(@filed.size, scheduled.terms.lookback_periods)
   @filed.push(Position { period, terms: scheduled.terms, required, held, prior_breaches })
   @first_paid.push(filing.paid)
   @paid.push(filing.paid)
-}
-
-// Says how many periods before the first filing each earlier breach was. Filings leave no gaps, so
-// any other is filed before a lookback reaches it. Then its finding decides, and so it counts only
-// once, and stops counting if it's cleared.
-fn count_back(policy: Policy, first: Scheduled, breaches: Set<Date>) -> List<Int> fails Refusal {
-  proved require identical(policy.period_starting(first.period.start), some(first))
-
-  claim succeeds == can_look_back(policy, first.period.start, breaches)
-  claim if succeeds {
-    are_periods_back(result, policy, first.period.start, breaches.keys())
-  }
-
-  starts = breaches.keys()
-  var periods = List<Int>()
-  for at, start in starts {
-    invariant are_periods_back(periods, policy, first.period.start, starts[..at])
-
-    if start >= first.period.start { continue }
-    earlier = policy.period_starting(start) else fail :breach_not_in_calendar(start)
-    periods.push(first.number - earlier.number)
-  }
-
-  periods
 }
 
 // Of a period's amendments, the latest that hasn't been undone is in effect.

@@ -28,35 +28,6 @@ spec fn is_filed_in_time(policy: Policy, filing: Filing, settlements: [Settled])
   every settled in settlements { settled.date <= scheduled.period.end }
 }
 
-// A first filing's policy has to have each earlier period that's on record.
-spec fn can_look_back(policy: Policy, first: Date, recorded: Set<Date>) -> Bool {
-  every start in recorded { start >= first or policy.period_starting(start) is not none }
-}
-
-// How many recorded breaches are before the first filing, by no more than this many periods.
-spec fn recorded_within(reach: Int, policy: Policy, first: Date, recorded: [Date]) -> Int {
-  recorded.count(start => start < first and policy.periods_between(start, first) <= reach)
-}
-
-spec fn are_periods_back(periods: [Int], policy: Policy, first: Date, recorded: [Date]) -> Bool {
-  every reach: Int {
-    periods.count(back => back <= reach) == recorded_within(reach, policy, first, recorded)
-  }
-}
-
-// Says that the filed periods are the policy's, and that each counts just the recorded breaches
-// from before the first filing that its lookback reaches in that policy.
-pub spec fn Account.looks_back_by(self, policy: Policy) -> Bool {
-  first = @filed.first()?.period.start else return true
-  recorded = @recorded_breaches.keys()
-  are_periods_back(@periods_back, policy, first, recorded) and every at, position in @filed {
-    policy.period_starting(position.period.start)?.period == position.period
-      and policy.periods_between(first, position.period.start) == at
-      and position.prior_breaches
-        == recorded_within(position.terms.lookback_periods - at, policy, first, recorded)
-  }
-}
-
 spec fn is_as_filed(position: Position, policy: Policy, filing: Filing) -> Bool {
   scheduled = policy.period_starting(filing.period) else return false
   position.period.start == filing.period
@@ -164,9 +135,9 @@ spec fn Account.calls_for(self, warning: Warning, findings: [Finding]) -> Bool {
   any at, finding in findings {
     start = finding.period.start
     if finding.breach is none {
-      @recorded_breaches.has(start) and warning == :recorded_but_compliant(start)
+      @has_recorded(start) and warning == :recorded_but_compliant(start)
     } else {
-      at < @unknown_surplus_reach and warning == :might_be_covered(start)
+      at < @prehistory.carry_periods_left and warning == :might_be_covered(start)
     }
   }
 }
@@ -175,9 +146,7 @@ spec fn Account.calls_for(self, warning: Warning, findings: [Finding]) -> Bool {
 // may also lack the other's latest dated settlements.
 pub spec fn Account.lacks_only(self, id: Str, other: Account) -> Bool {
   identical(@filed, other.filed)
-    and identical(@recorded_breaches, other.recorded_breaches)
-    and @periods_back == other.periods_back
-    and @unknown_surplus_reach == other.unknown_surplus_reach
+    and identical(@prehistory, other.prehistory)
     and @first_paid == other.first_paid
     and @revisions == without(other.revisions, id)
     and @settlements.is_prefix_of(other.settlements)

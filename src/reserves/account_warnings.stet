@@ -55,17 +55,17 @@ pub fn Account.statement_warnings(self, policy: Policy, date: Date) -> List<Warn
 
 // This saves reassessing a bank whose findings can't be warned of.
 fn Account.may_doubt_findings(self) -> Bool {
-  @unknown_surplus_reach > 0 or not @recorded_breaches.is_empty()
+  @prehistory.carry_periods_left > 0 or not @prehistory.recorded_breaches.is_empty()
 }
 
 // The findings have to start with the first filing's.
 fn Account.warnings_about(self, findings: [Finding]) -> List<Warning> {
   claim every warning: Warning { result.has(warning) == @calls_for(warning, findings) }
 
-  doubtful =
-    findings.first_items(@unknown_surplus_reach).filter(finding => finding.breach is not none)
+  doubtful = findings.first_items(@prehistory.carry_periods_left)
+    .filter(finding => finding.breach is not none)
   uncounted = findings.filter(finding => {
-    finding.breach is none and @recorded_breaches.has(finding.period.start)
+    finding.breach is none and @prehistory.recorded_breaches.has(finding.period.start)
   })
 
   doubtful.map(finding => Warning.might_be_covered(finding.period.start))

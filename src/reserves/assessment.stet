@@ -12,7 +12,7 @@ pub data Position {
   terms: Frozen<Terms>,
   required: Volume,
   held: Volume,
-  prior_breaches: Size,  // How many breaches from before the first filing its lookback reaches.
+  prior_breaches: Size,  // The breaches in its lookback that come before the first position.
 }
 
 pub data Breach {

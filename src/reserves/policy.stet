@@ -42,7 +42,7 @@ pub Regime is Json
 // One period of the calendar. They're numbered from 0, across regimes.
 internal data Scheduled { number: Size, period: Period, terms: Frozen<Terms> }
 
-pub type Policy { calendar: Map<Date, Scheduled> }
+pub type Policy { internal readonly calendar: Map<Date, Scheduled> }
   claim every start, scheduled in @calendar { scheduled.period.start == start }
   claim is_numbered(@calendar)
   claim is_oldest_first(@calendar)
@@ -128,31 +128,6 @@ internal fn Policy.period_after(self, last: Period?) -> Period? {
   }
 
   none
-}
-
-// How many periods, from `first` on, could use a surplus from before it. A breach leaves none.
-internal fn Policy.surplus_reach(self, first: Scheduled, breaches: Set<Date>) -> Size {
-  proved require identical(@period_starting(first.period.start), some(first))
-
-  claim never panics
-  claim every at: Size {
-    (at < result) == @could_carry_to(at, first.period.start, breaches)
-  }
-
-  var reach = 0
-  for start, earlier in @calendar {
-    invariant reach == 0
-      or any done, _ in @calendar { @could_carry(done, reach - 1, first.period.start, breaches) }
-    invariant every done, _ in @calendar {
-      _rest.has(done) or not @could_carry(done, reach, first.period.start, breaches)
-    }
-
-    if earlier.number >= first.number { break }
-    lasts = earlier.number + earlier.terms.carry_periods + 1 - first.number
-    if lasts > reach and earlier.terms.carry_limit > 0 and not breaches.has(start) { reach = lasts }
-  }
-
-  reach
 }
 
 pub type BadReport = unknown_category(Text) | missing_category(Text) | too_large

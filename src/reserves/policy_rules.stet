@@ -73,19 +73,6 @@ spec fn is_after(start: Date, last: Period?) -> Bool {
   if last is some(period) { period.end < start } else { true }
 }
 
-// Says that a period before `first` could have left a surplus for the one `at` periods after it.
-pub spec fn Policy.could_carry_to(self, at: Int, first: Date, breaches: Set<Date>) -> Bool {
-  any start, _ in @calendar { @could_carry(start, at, first, breaches) }
-}
-
-spec fn Policy.could_carry(self, start: Date, at: Int, first: Date, breaches: Set<Date>) -> Bool {
-  earlier = @calendar.get(start) else return false
-  start < first
-    and not breaches.has(start)
-    and earlier.terms.carry_limit != 0
-    and @periods_between(start, first) + at <= earlier.terms.carry_periods
-}
-
 // How many of the policy's periods one is after another, given their first days.
 pub spec fn Policy.periods_between(self, earlier: Date, later: Date) -> Int {
   (@calendar.get(later)?.number else 0) - (@calendar.get(earlier)?.number else 0)

@@ -258,7 +258,7 @@ pub fn recorded_breaches_change_only_offenses(
   var other = Account.with_recorded_breaches(policy, others) catch _ { return proof_only(true) }
   for call in calls {
     invariant one.differs_only_in_recorded(other)
-    invariant one.can_look_back_by(policy) and other.can_look_back_by(policy)
+    invariant one.keeps_to(policy) and other.keeps_to(policy)
     invariant every start: Date {
       one.has_recorded(start) == listed.has(start)
         and other.has_recorded(start) == others.has(start)
@@ -273,7 +273,7 @@ pub fn recorded_breaches_change_only_offenses(
 
   proof account.only_offenses_differ(one, other, policy, at)
   spec agree = every start: Date {
-    if one.looks_back_on(start, at, policy) { listed.has(start) == others.has(start) }
+    if one.is_in_lookback(start, at, policy) { listed.has(start) == others.has(start) }
   }
 
   proof_only(
@@ -300,11 +300,11 @@ fn make_with_both_lists(
   policy: Policy,
 ) -> Bool {
   proved require call.keeps_to(policy), one.differs_only_in_recorded(other)
-  proved require one.can_look_back_by(policy), other.can_look_back_by(policy)
+  proved require one.keeps_to(policy), other.keeps_to(policy)
 
   claim result
   claim one.differs_only_in_recorded(other)
-  claim one.can_look_back_by(policy) and other.can_look_back_by(policy)
+  claim one.keeps_to(policy) and other.keeps_to(policy)
   claim every start: Date {
     one.has_recorded(start) == (old one).has_recorded(start)
       and other.has_recorded(start) == (old other).has_recorded(start)
