@@ -34,21 +34,21 @@ pub Settlement is Json
 // effect.
 data Revision { id: Text, at: Size, required: Volume, received: Date? }
 
-// `filed`, `first_paid` and `paid` have an item for each period.
+// `filed`, `paid_as_filed` and `paid_to_date` have an item for each period.
 pub type Account {
   prehistory: Prehistory,
   filed: List<Position>,
-  first_paid: List<Paid>,  // As each filing gave it.
-  paid: List<Paid>,        // With every settlement added.
+  paid_as_filed: List<Paid>,  // As each filing gave it.
+  paid_to_date: List<Paid>,   // With every settlement added.
   revisions: List<Revision>,
-  settlements: List<Settled>,
+  receipts: List<Receipt>,  // One for each dated settlement.
   has_undated_settlement: Bool,
 }
-  claim @paid.size == @filed.size and @first_paid.size == @filed.size
+  claim @paid_to_date.size == @filed.size and @paid_as_filed.size == @filed.size
   claim every revision in @revisions { revision.at < @filed.size }
   claim every revision in @revisions { is_after_its_period(revision, @filed) }
-  claim dates_rise(@settlements)
-  claim @has_undated_settlement or is_reconciled(@filed, @first_paid, @paid, @settlements)
+  claim dates_rise(@receipts)
+  claim @has_undated_settlement or is_reconciled(@filed, @paid_as_filed, @paid_to_date, @receipts)
   claim every at in 1..@filed.size { @filed[at].period.follows(@filed[at - 1].period) }
   claim is_in_order(@filed)
 
@@ -61,12 +61,16 @@ pub type Account {
     identical(@prehistory.recorded_breaches, old @prehistory.recorded_breaches)
   }
   claim every method except [file] { identical(@prehistory, old @prehistory) }
-  claim every method { @first_paid[..(old @first_paid).size] == old @first_paid }
-  claim every method except [settle, settle_on] { @paid[..(old @paid).size] == old @paid }
+  claim every method {
+    @paid_as_filed[..(old @paid_as_filed).size] == old @paid_as_filed
+  }
+  claim every method except [settle, settle_on] {
+    @paid_to_date[..(old @paid_to_date).size] == old @paid_to_date
+  }
 
   // Nothing, not even an undo, changes what a dated settlement paid.
-  claim every method { (old @settlements).is_prefix_of(@settlements) }
-  claim every method except [settle_on] { @settlements == old @settlements }
+  claim every method { (old @receipts).is_prefix_of(@receipts) }
+  claim every method except [settle_on] { @receipts == old @receipts }
   claim every method except [settle] { @has_undated_settlement == old @has_undated_settlement }
 
   // Only `amend` and `undo` change the amendments, or which ids are in use.
@@ -138,10 +142,10 @@ pub fn Account.new() -> Account {
   Account {
     prehistory: Prehistory {},
     filed: [],
-    first_paid: [],
-    paid: [],
+    paid_as_filed: [],
+    paid_to_date: [],
     revisions: [],
-    settlements: [],
+    receipts: [],
     has_undated_settlement: false,
   }
 }
@@ -169,13 +173,13 @@ pub fn Account.file(edit self, policy: Policy, filing: Filing) fails Refusal {
   claim never panics
   claim succeeds
     == (can_file(old @filed, policy, filing)
-      and is_filed_in_time(policy, filing, @settlements)
+      and is_filed_in_time(policy, filing, @receipts)
       and ((old @filed).size > 0
         or are_scheduled_before(policy, filing.period, @prehistory.recorded_breaches)))
   claim if fails { identical(self, old self) }
   claim @revisions == old @revisions
-  claim if succeeds { @paid == old @paid + [filing.paid] }
-  claim if succeeds { @first_paid == old @first_paid + [filing.paid] }
+  claim if succeeds { @paid_to_date == old @paid_to_date + [filing.paid] }
+  claim if succeeds { @paid_as_filed == old @paid_as_filed + [filing.paid] }
   claim if succeeds {
     @filed.last() is some(added)
       and identical(@filed, old @filed + [added])
@@ -196,8 +200,8 @@ pub fn Account.file(edit self, policy: Policy, filing: Filing) fails Refusal {
   }
 
   // That settlement was to pay everything open on its date, which would now include this period.
-  if @settlements.last() is some(settled) and period.end < settled.date {
-    fail :filed_after_settlement(period.start, settled.date)
+  if @receipts.last() is some(receipt) and period.end < receipt.date {
+    fail :filed_after_settlement(period.start, receipt.date)
   }
 
   if filing.holdings.size != period.days() { fail :wrong_day_count(period, filing.holdings.size) }
@@ -208,8 +212,8 @@ pub fn Account.file(edit self, policy: Policy, filing: Filing) fails Refusal {
 
   prior_breaches = @prehistory.prior_breaches(@filed.size, scheduled.terms.lookback_periods)
   @filed.push(Position { period, terms: scheduled.terms, required, held, prior_breaches })
-  @first_paid.push(filing.paid)
-  @paid.push(filing.paid)
+  @paid_as_filed.push(filing.paid)
+  @paid_to_date.push(filing.paid)
 }
 
 // Of a period's amendments, the latest that hasn't been undone is in effect.
@@ -218,9 +222,9 @@ pub fn Account.amend(edit self, amendment: Amendment) fails Refusal {
   claim succeeds
     == (not (old self).has_amendment(amendment.id)
       and can_amend(@filed, amendment)
-      and is_received_in_time(amendment, @filed, old @revisions, @settlements))
+      and is_received_in_time(amendment, @filed, old @revisions, @receipts))
   claim if fails { identical(self, old self) }
-  claim identical(@filed, old @filed) and @paid == old @paid
+  claim identical(@filed, old @filed) and @paid_to_date == old @paid_to_date
   claim if succeeds { @revisions == old @revisions + [checked(amendment, @filed)] }
   claim every id: Text {
     @has_amendment(id) == ((old self).has_amendment(id) or (succeeds and id == amendment.id))
@@ -246,8 +250,7 @@ fn Account.check_received(self, revision: Revision, received: Date) fails Refusa
   proved require revision.at < @filed.size
 
   claim succeeds
-    == (@filed[revision.at].period.end < received
-      and is_in_turn(received, @revisions, @settlements))
+    == (@filed[revision.at].period.end < received and is_in_turn(received, @revisions, @receipts))
 
   end = @filed[revision.at].period.end
   if received <= end { fail :received_too_soon(revision.id, end) }
@@ -259,8 +262,8 @@ fn Account.check_received(self, revision: Revision, received: Date) fails Refusa
   }
 
   // It would count on that settlement's date, without having been paid for.
-  if @settlements.last() is some(settled) and received <= settled.date {
-    fail :amended_after_settlement(revision.id, settled.date)
+  if @receipts.last() is some(receipt) and received <= receipt.date {
+    fail :amended_after_settlement(revision.id, receipt.date)
   }
 }
 
@@ -279,7 +282,7 @@ pub fn Account.undo(edit self, id: Str) fails Refusal {
   claim never panics
   claim succeeds == (old self).has_amendment(id)
   claim @revisions == (old @revisions).filter(revision => revision.id != id)
-  claim identical(@filed, old @filed) and @paid == old @paid
+  claim identical(@filed, old @filed) and @paid_to_date == old @paid_to_date
   claim every other: Text {
     @has_amendment(other) == ((old self).has_amendment(other) and other != id)
   }
@@ -313,14 +316,14 @@ pub fn Account.reassess(self) -> List<Reassessed> {
   claim never panics
   claim result.map(period => period.original) == assessment.assess(@filed)
   claim result.map(period => period.revised) == @findings()
-  claim result.map(period => period.paid) == @paid
+  claim result.map(period => period.paid) == @paid_to_date
 
   original = assessment.assess(@filed)
   revised = @findings()
   List.filled_by(@filed.size, at => Reassessed {
     original: original[at],
     revised: revised[at],
-    paid: @paid[at],
+    paid: @paid_to_date[at],
   })
 }
 
@@ -331,10 +334,11 @@ pub fn Account.settle(edit self) {
   claim identical(@filed, old @filed) and @revisions == old @revisions
   claim @has_undated_settlement
   claim every at, finding in @findings() {
-    @paid[at].interest == finding.interest and @paid[at].penalty == finding.penalty()
+    @paid_to_date[at].interest == finding.interest
+      and @paid_to_date[at].penalty == finding.penalty()
   }
 
-  @paid =
+  @paid_to_date =
     @findings().map(finding => Paid { interest: finding.interest, penalty: finding.penalty() })
   @has_undated_settlement = true
 }

@@ -1,22 +1,22 @@
 // An account as it stood on a date.
 part of account
 
-// What a dated settlement paid to the bank. It's kept, and not worked out again, so that an undo
-// can't change it.
-data Settled { date: Date, paid: Figures, payments: List<Payment> }
+// The account's record of a Settlement that it accepted: what was paid to the bank, and for what.
+// It's kept, and not worked out again, so that an undo can't change it.
+data Receipt { date: Date, total: Figures, items: List<ReceiptItem> }
 
 // The net correction that a settlement paid for one period. Most have none, and aren't listed.
-data Payment { at: Size, cents: i128 }
+data ReceiptItem { at: Size, cents: i128 }
 
 // All that counts on a date. A statement is made from this alone, so nothing later can change it.
 type Ledger {
   date: Date,
   filed: List<Position>,
-  first_paid: List<Paid>,
+  paid_as_filed: List<Paid>,
   revisions: List<Revision>,
-  settlements: List<Settled>,
+  receipts: List<Receipt>,
 }
-  claim @first_paid.size == @filed.size
+  claim @paid_as_filed.size == @filed.size
   claim every revision in @revisions { revision.at < @filed.size }
 
 // Says what each amendment up to this date cost, and what was then owed.
@@ -42,16 +42,16 @@ pub fn Account.settle_on(edit self, settlement: Settlement) fails Refusal {
 
   claim succeeds
     == ((old self).is_dated()
-      and (old @settlements).all(settled => settled.date < settlement.date)
+      and (old @receipts).all(receipt => receipt.date < settlement.date)
       and was.is_settled_by(settlement.net_to_bank, was.findings()))
   claim if fails { identical(self, old self) }
-  claim identical(@filed, old @filed) and @first_paid == old @first_paid
+  claim identical(@filed, old @filed) and @paid_as_filed == old @paid_as_filed
   claim if succeeds {
-    @settlements.last() is some(added)
-      and @settlements == old @settlements + [added]
+    @receipts.last() is some(added)
+      and @receipts == old @receipts + [added]
       and added.date == settlement.date
-      and was.is_open(added.paid, was.findings())
-      and pays_up(added.payments, old @paid, @paid, was.findings())
+      and was.is_open(added.total, was.findings())
+      and pays_up(added.items, old @paid_to_date, @paid_to_date, was.findings())
   }
 
   // Nothing is left open on its date.
@@ -65,7 +65,7 @@ pub fn Account.settle_on(edit self, settlement: Settlement) fails Refusal {
 
   date = settlement.date
   @check_dated()
-  if @settlements.last() is some(previous) and date <= previous.date {
+  if @receipts.last() is some(previous) and date <= previous.date {
     fail :settlement_out_of_order(date, previous.date)
   }
 
@@ -76,30 +76,30 @@ pub fn Account.settle_on(edit self, settlement: Settlement) fails Refusal {
     fail :wrong_settlement(date, settlement.net_to_bank, open.net_to_bank)
   }
 
-  var payments = List<Payment>()
+  var items = List<ReceiptItem>()
   for at, finding in findings {
-    invariant pays_up(payments, old @paid, @paid, findings[..at])
+    invariant pays_up(items, old @paid_to_date, @paid_to_date, findings[..at])
 
-    cents = net_cents(finding, @paid[at])
-    if cents != 0 { payments.push(Payment { at, cents }) }
-    @paid[at] = Paid { interest: finding.interest, penalty: finding.penalty() }
+    cents = net_cents(finding, @paid_to_date[at])
+    if cents != 0 { items.push(ReceiptItem { at, cents }) }
+    @paid_to_date[at] = Paid { interest: finding.interest, penalty: finding.penalty() }
   }
 
   // These steps show that the paid figures have moved by just what this settlement records.
   spec counted = findings.size
-  prove ledger.settlements == @settlements
-  prove @paid[counted..] == @first_paid[counted..]
-  prove @paid[..counted].map(paid => paid.interest.units)
+  prove ledger.receipts == @receipts
+  prove @paid_to_date[counted..] == @paid_as_filed[counted..]
+  prove @paid_to_date[..counted].map(paid => paid.interest.units)
     == findings.map(finding => finding.interest.units)
-  prove @paid[..counted].map(paid => paid.penalty.units)
+  prove @paid_to_date[..counted].map(paid => paid.penalty.units)
     == findings.map(finding => penalty_due(finding))
-  prove @paid.sum(paid => paid.interest.units)
+  prove @paid_to_date.sum(paid => paid.interest.units)
     == findings.sum(finding => finding.interest.units)
-      + @first_paid[counted..].sum(paid => paid.interest.units)
-  prove @paid.sum(paid => paid.penalty.units)
+      + @paid_as_filed[counted..].sum(paid => paid.interest.units)
+  prove @paid_to_date.sum(paid => paid.penalty.units)
     == findings.sum(finding => penalty_due(finding))
-      + @first_paid[counted..].sum(paid => paid.penalty.units)
-  @settlements.push(Settled { date, paid: open, payments })
+      + @paid_as_filed[counted..].sum(paid => paid.penalty.units)
+  @receipts.push(Receipt { date, total: open, items })
 }
 
 fn Account.check_dated(self) fails Refusal {
@@ -121,9 +121,9 @@ fn Account.ledger_on(self, date: Date) -> Ledger {
   Ledger {
     date,
     filed: copy @filed[..ended],
-    first_paid: copy @first_paid[..ended],
+    paid_as_filed: copy @paid_as_filed[..ended],
     revisions: @revisions.filter(revision => revision.received is some(day) and day <= date),
-    settlements: @settlements.filter(settled => settled.date <= date),
+    receipts: @receipts.filter(receipt => receipt.date <= date),
   }
 }
 
@@ -148,7 +148,7 @@ fn Ledger.statement(self) -> Statement? {
 
   // Each amendment and settlement has its line, between "as filed" and "late interest".
   claim if result is some(printed) {
-    printed.lines.size == @revisions.size + @settlements.size + 2
+    printed.lines.size == @revisions.size + @receipts.size + 2
       and @shows_as_filed(printed.lines[0], @findings_after(0))
       and printed.lines[printed.lines.size - 1].entry == :late_interest
       and printed.lines[printed.lines.size - 1].figures.are(0, 0, @all_late(@findings()))
@@ -171,16 +171,17 @@ fn Ledger.statement(self) -> Statement? {
   var dated = (try @amendment_lines()) + (try @settlement_lines())
   spec penalty = @open_penalty(@findings()) - as_filed.penalty.units
   spec interest = @open_interest(@findings()) - as_filed.interest.units
-  spec late = -@settlements.sum(settled => settled.paid.late_interest.units)
+  spec late = -@receipts.sum(receipt => receipt.total.late_interest.units)
   prove statement.add_up_to(dated, penalty, interest, late)
   dated.sort_by(line => line.date else panic("only the first line has no date"))
   prove statement.add_up_to(dated, penalty, interest, late)
 
   revised = @findings()
-  accrued = try Figures.of_cents(penalty: 0, interest: 0, late_interest: @late_to_bank(revised))
+  late_figures =
+    try Figures.of_cents(penalty: 0, interest: 0, late_interest: @late_to_bank(revised))
   var lines: List<Line> = [Line { date: none, entry: :as_filed, figures: as_filed }]
   lines.append(dated)
-  lines.push(Line { date: @date, entry: :late_interest, figures: accrued })
+  lines.push(Line { date: @date, entry: :late_interest, figures: late_figures })
   Statement { date: @date, lines, balance: try @balance(revised) }
 }
 
@@ -209,17 +210,16 @@ fn Ledger.amendment_lines(self) -> List<Line>? {
 }
 
 fn Ledger.settlement_lines(self) -> List<Line>? {
-  claim if result is some(lines) { take_off(lines, @settlements) }
+  claim if result is some(lines) { take_off(lines, @receipts) }
   claim if result is some(lines) {
-    lines.size == @settlements.size
-      and every at, line in lines { shows_payment(line, @settlements[at]) }
+    lines.size == @receipts.size and every at, line in lines { shows_receipt(line, @receipts[at]) }
   }
 
   var lines = List<Line>()
-  for at, settled in @settlements {
-    invariant take_off(lines, @settlements[..at])
+  for at, receipt in @receipts {
+    invariant take_off(lines, @receipts[..at])
 
-    lines.push(try Line.of_settlement(settled.date, settled.paid))
+    lines.push(try Line.of_settlement(receipt.date, receipt.total))
   }
 
   lines
@@ -233,21 +233,21 @@ fn Ledger.balance(self, findings: [Finding]) -> Figures? {
 
   Figures.of_cents(
     penalty: @penalty_to_bank(findings)
-      - @settlements.sum(settled => i128(settled.paid.penalty.units)),
+      - @receipts.sum(receipt => i128(receipt.total.penalty.units)),
     interest: @interest_to_bank(findings)
-      - @settlements.sum(settled => i128(settled.paid.interest.units)),
+      - @receipts.sum(receipt => i128(receipt.total.interest.units)),
     late_interest: @late_to_bank(findings)
-      - @settlements.sum(settled => i128(settled.paid.late_interest.units)),
+      - @receipts.sum(receipt => i128(receipt.total.late_interest.units)),
   )
 }
 
 // What these findings make due to the bank, in cents, against the filings' `paid`.
 fn Ledger.penalty_to_bank(self, findings: [Finding]) -> i128 {
-  @first_paid.sum(paid => i128(paid.penalty.units)) - penalty_cents(findings)
+  @paid_as_filed.sum(paid => i128(paid.penalty.units)) - penalty_cents(findings)
 }
 
 fn Ledger.interest_to_bank(self, findings: [Finding]) -> i128 {
-  interest_cents(findings) - @first_paid.sum(paid => i128(paid.interest.units))
+  interest_cents(findings) - @paid_as_filed.sum(paid => i128(paid.interest.units))
 }
 
 // All the late interest up to the ledger's date, settled or not, in cents. Each period's is rounded
@@ -256,25 +256,25 @@ fn Ledger.late_to_bank(self, findings: [Finding]) -> i128 {
   claim result == @all_late(findings)
 
   var cent_days = List.filled_by(@filed.size, at => {
-    net_cents(findings[at], @first_paid[at]) * time.days_between(@filed[at].period.end, @date)
+    net_cents(findings[at], @paid_as_filed[at]) * time.days_between(@filed[at].period.end, @date)
   })
 
   spec unsettled = cent_days
-  for done, settled in @settlements {
+  for done, receipt in @receipts {
     invariant cent_days.size == @filed.size
     invariant every at in 0..@filed.size {
-      cent_days[at] == unsettled[at] - settled_cent_days(@settlements[..done], at, @date)
+      cent_days[at] == unsettled[at] - settled_cent_days(@receipts[..done], at, @date)
     }
 
-    days = time.days_between(settled.date, @date)
+    days = time.days_between(receipt.date, @date)
     spec before = cent_days
-    for made, payment in settled.payments {
+    for made, item in receipt.items {
       invariant cent_days.size == @filed.size
       invariant every at in 0..@filed.size {
-        cent_days[at] == before[at] - paid_for(settled.payments[..made], at) * days
+        cent_days[at] == before[at] - paid_for(receipt.items[..made], at) * days
       }
 
-      cent_days[payment.at] -= payment.cents * days
+      cent_days[item.at] -= item.cents * days
     }
   }
 

@@ -23,9 +23,9 @@ spec fn can_file(filed: [Position], policy: Policy, filing: Filing) -> Bool {
 }
 
 // A period can't be added once it would count on a settlement's date.
-spec fn is_filed_in_time(policy: Policy, filing: Filing, settlements: [Settled]) -> Bool {
+spec fn is_filed_in_time(policy: Policy, filing: Filing, receipts: [Receipt]) -> Bool {
   scheduled = policy.period_starting(filing.period) else return false
-  every settled in settlements { settled.date <= scheduled.period.end }
+  every receipt in receipts { receipt.date <= scheduled.period.end }
 }
 
 spec fn is_as_filed(position: Position, policy: Policy, filing: Filing) -> Bool {
@@ -62,18 +62,18 @@ spec fn is_received_in_time(
   amendment: Amendment,
   filed: [Position],
   revisions: [Revision],
-  settlements: [Settled],
+  receipts: [Receipt],
 ) -> Bool {
   received = amendment.received else return true
-  is_in_turn(received, revisions, settlements) and every position in filed {
+  is_in_turn(received, revisions, receipts) and every position in filed {
     if position.period.start == amendment.period { position.period.end < received }
   }
 }
 
-spec fn is_in_turn(received: Date, revisions: [Revision], settlements: [Settled]) -> Bool {
+spec fn is_in_turn(received: Date, revisions: [Revision], receipts: [Receipt]) -> Bool {
   (every revision in revisions {
     if revision.received is some(earlier) { earlier <= received }
-  }) and every settled in settlements { settled.date < received }
+  }) and every receipt in receipts { receipt.date < received }
 }
 
 spec fn is_after_its_period(revision: Revision, filed: [Position]) -> Bool {
@@ -81,9 +81,9 @@ spec fn is_after_its_period(revision: Revision, filed: [Position]) -> Bool {
   filed.get(revision.at) is some(position) and position.period.end < received
 }
 
-spec fn dates_rise(settlements: [Settled]) -> Bool {
-  every later in 0..settlements.size {
-    every earlier in 0..later { settlements[earlier].date < settlements[later].date }
+spec fn dates_rise(receipts: [Receipt]) -> Bool {
+  every later in 0..receipts.size {
+    every earlier in 0..later { receipts[earlier].date < receipts[later].date }
   }
 }
 
@@ -147,26 +147,26 @@ spec fn Account.calls_for(self, warning: Warning, findings: [Finding]) -> Bool {
 pub spec fn Account.lacks_only(self, id: Str, other: Account) -> Bool {
   identical(@filed, other.filed)
     and identical(@prehistory, other.prehistory)
-    and @first_paid == other.first_paid
+    and @paid_as_filed == other.paid_as_filed
     and @revisions == without(other.revisions, id)
-    and @settlements.is_prefix_of(other.settlements)
+    and @receipts.is_prefix_of(other.receipts)
 }
 
 // Says that no date rules out a call on the other account, which has the amendment, and not on
 // this.
 pub spec fn Account.has_the_dates_of(self, id: Str, other: Account) -> Bool {
-  @settlements == other.settlements
+  @receipts == other.receipts
     and every revision in other.revisions { revision.id != id or revision.received is none }
 }
 
 pub spec fn Account.has_paid_like(self, other: Account) -> Bool {
-  @paid == other.paid
-    and @settlements == other.settlements
+  @paid_to_date == other.paid_to_date
+    and @receipts == other.receipts
     and @has_undated_settlement == other.has_undated_settlement
 }
 
-// What has been paid for each period.
-pub spec fn Account.payments(self) -> [Paid] { @paid }
+// What has been paid for each period, for claims in other modules.
+pub spec fn Account.paid_so_far(self) -> [Paid] { @paid_to_date }
 
 spec fn without(revisions: [Revision], id: Str) -> [Revision] {
   revisions.filter(revision => revision.id != id)

@@ -152,7 +152,7 @@ fn Position.carried_out(self) -> Volume {
 fn Position.interest(self) -> Amount {
   on_required = i128(min(@held, @required).units) * @terms.required_interest.units
   on_excess = i128(@surplus().units) * @terms.excess_interest.units
-  accrued(on_required + on_excess, @terms.value)
+  at_annual_rate(on_required + on_excess, @terms.value)
 }
 
 fn breach_of(shortfall: Volume, position: Position, earlier: [Finding]) -> Breach {
@@ -160,12 +160,12 @@ fn breach_of(shortfall: Volume, position: Position, earlier: [Finding]) -> Breac
   repeats = position.prior_breaches
     + earlier.last_items(terms.lookback_periods).count(finding => finding.breach is not none)
   rate = terms.penalty_scale[min(repeats, terms.penalty_scale.size - 1)]
-  penalty = accrued(i128(shortfall.units) * rate.units, terms)
+  penalty = at_annual_rate(i128(shortfall.units) * rate.units, terms)
   Breach { shortfall, offense: repeats + 1, rate, penalty }
 }
 
 // Turns money-days times an annual rate, both in their units, into money.
-fn accrued(product: i128, terms: Terms) -> Amount {
+fn at_annual_rate(product: i128, terms: Terms) -> Amount {
   money.nearest_cent(product, rate_units * terms.days_in_year)
     else panic("an AnnualRate is at most 100% a year")
 }

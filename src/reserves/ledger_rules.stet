@@ -12,42 +12,42 @@ spec fn Ledger.is_what_counts(self, bank: Account, date: Date) -> Bool {
     and @filed.size <= bank.filed.size
     and (every at, position in bank.filed { (at < @filed.size) == (position.period.end < date) })
     and identical(@filed[..], bank.filed[..@filed.size])
-    and @first_paid == bank.first_paid[..@filed.size]
+    and @paid_as_filed == bank.paid_as_filed[..@filed.size]
     and @revisions == received_by(bank.revisions, date)
-    and @settlements == settled_by(bank.settlements, date)
+    and @receipts == settled_by(bank.receipts, date)
 }
 
 spec fn received_by(revisions: [Revision], date: Date) -> [Revision] {
   revisions.filter(revision => revision.received is some(day) and day <= date)
 }
 
-spec fn settled_by(settlements: [Settled], date: Date) -> [Settled] {
-  settlements.filter(settled => settled.date <= date)
+spec fn settled_by(receipts: [Receipt], date: Date) -> [Receipt] {
+  receipts.filter(receipt => receipt.date <= date)
 }
 
 spec fn net_due(finding: Finding, paid: Paid) -> Int {
   finding.interest.units - paid.interest.units - penalty_due(finding) + paid.penalty.units
 }
 
-// The net correction that these payments made for one period.
-spec fn paid_for(payments: [Payment], at: Int) -> Int {
-  payments.sum(payment => if payment.at == at { payment.cents } else { 0 })
+// The net correction that these items paid for one period.
+spec fn paid_for(items: [ReceiptItem], at: Int) -> Int {
+  items.sum(item => if item.at == at { item.cents } else { 0 })
 }
 
 // Each net correction that was settled for a period, times the days since.
-spec fn settled_cent_days(settlements: [Settled], at: Int, date: Date) -> Int {
-  settlements.sum(settled => {
-    paid_for(settled.payments, at) * (time.epoch_day(date) - time.epoch_day(settled.date))
+spec fn settled_cent_days(receipts: [Receipt], at: Int, date: Date) -> Int {
+  receipts.sum(receipt => {
+    paid_for(receipt.items, at) * (time.epoch_day(date) - time.epoch_day(receipt.date))
   })
 }
 
 spec fn Ledger.late_for(self, findings: [Finding], at: Int) -> Int {
   position = @filed.get(at) else return 0
   finding = findings.get(at) else return 0
-  paid = @first_paid.get(at) else return 0
+  paid = @paid_as_filed.get(at) else return 0
   days = time.epoch_day(@date) - time.epoch_day(position.period.end)
-  cent_days = net_due(finding, paid) * days - settled_cent_days(@settlements, at, @date)
-  late_interest.accrued(cent_days, position.terms.value)
+  cent_days = net_due(finding, paid) * days - settled_cent_days(@receipts, at, @date)
+  late_interest.late_cents_due(cent_days, position.terms.value)
 }
 
 spec fn Ledger.all_late(self, findings: [Finding]) -> Int {
@@ -55,19 +55,19 @@ spec fn Ledger.all_late(self, findings: [Finding]) -> Int {
 }
 
 spec fn Ledger.open_penalty(self, findings: [Finding]) -> Int {
-  @first_paid.sum(paid => paid.penalty.units)
+  @paid_as_filed.sum(paid => paid.penalty.units)
     - findings.sum(finding => penalty_due(finding))
-    - @settlements.sum(settled => settled.paid.penalty.units)
+    - @receipts.sum(receipt => receipt.total.penalty.units)
 }
 
 spec fn Ledger.open_interest(self, findings: [Finding]) -> Int {
   findings.sum(finding => finding.interest.units)
-    - @first_paid.sum(paid => paid.interest.units)
-    - @settlements.sum(settled => settled.paid.interest.units)
+    - @paid_as_filed.sum(paid => paid.interest.units)
+    - @receipts.sum(receipt => receipt.total.interest.units)
 }
 
 spec fn Ledger.open_late(self, findings: [Finding]) -> Int {
-  @all_late(findings) - @settlements.sum(settled => settled.paid.late_interest.units)
+  @all_late(findings) - @receipts.sum(receipt => receipt.total.late_interest.units)
 }
 
 spec fn Ledger.is_open(self, figures: Figures, findings: [Finding]) -> Bool {
@@ -77,9 +77,10 @@ spec fn Ledger.is_open(self, figures: Figures, findings: [Finding]) -> Bool {
 spec fn Ledger.shows_as_filed(self, line: Line, original: [Finding]) -> Bool {
   line.entry == :as_filed
     and line.figures.are(
-      @first_paid.sum(paid => paid.penalty.units) - original.sum(finding => penalty_due(finding)),
+      @paid_as_filed.sum(paid => paid.penalty.units)
+        - original.sum(finding => penalty_due(finding)),
       original.sum(finding => finding.interest.units)
-        - @first_paid.sum(paid => paid.interest.units),
+        - @paid_as_filed.sum(paid => paid.interest.units),
       0,
     )
 }
@@ -91,8 +92,8 @@ spec fn shows_change(line: Line, revision: Revision, before: [Finding], after: [
     and add_up_to_change([line], before, after)
 }
 
-spec fn shows_payment(line: Line, settled: Settled) -> Bool {
-  line.date == settled.date and line.entry == :settlement and take_off([line], [settled])
+spec fn shows_receipt(line: Line, receipt: Receipt) -> Bool {
+  line.date == receipt.date and line.entry == :settlement and take_off([line], [receipt])
 }
 
 spec fn add_up_to_change(lines: [Line], before: [Finding], after: [Finding]) -> Bool {
@@ -105,12 +106,12 @@ spec fn add_up_to_change(lines: [Line], before: [Finding], after: [Finding]) -> 
 }
 
 // Says that these lines add up to the opposite of what the settlements paid.
-spec fn take_off(lines: [Line], settlements: [Settled]) -> Bool {
+spec fn take_off(lines: [Line], receipts: [Receipt]) -> Bool {
   statement.add_up_to(
     lines,
-    -settlements.sum(settled => settled.paid.penalty.units),
-    -settlements.sum(settled => settled.paid.interest.units),
-    -settlements.sum(settled => settled.paid.late_interest.units),
+    -receipts.sum(receipt => receipt.total.penalty.units),
+    -receipts.sum(receipt => receipt.total.interest.units),
+    -receipts.sum(receipt => receipt.total.late_interest.units),
   )
 }
 
@@ -123,14 +124,14 @@ spec fn Ledger.is_settled_by(self, net_to_bank: Money, findings: [Finding]) -> B
 
 // Each period with one of these findings has had its open correction, and no other has had
 // anything.
-spec fn pays_up(payments: [Payment], before: [Paid], after: [Paid], findings: [Finding]) -> Bool {
+spec fn pays_up(items: [ReceiptItem], before: [Paid], after: [Paid], findings: [Finding]) -> Bool {
   after.size == before.size and every at in 0..before.size {
     if at < findings.size {
       after[at].interest == findings[at].interest
         and after[at].penalty.units == penalty_due(findings[at])
-        and paid_for(payments, at) == net_due(findings[at], before[at])
+        and paid_for(items, at) == net_due(findings[at], before[at])
     } else {
-      after[at] == before[at] and paid_for(payments, at) == 0
+      after[at] == before[at] and paid_for(items, at) == 0
     }
   }
 }
@@ -141,12 +142,12 @@ spec fn Ledger.is_clear(self, findings: [Finding]) -> Bool {
 
 // A settlement has earned no late interest on its own date, so it leaves that total as it was.
 proof fn settling_clears(before: Ledger, after: Ledger, findings: [Finding]) {
-  require identical(after.filed, before.filed), after.first_paid == before.first_paid
+  require identical(after.filed, before.filed), after.paid_as_filed == before.paid_as_filed
   require after.date == before.date
-  require after.settlements.last() is some(added)
-    and after.settlements == before.settlements + [added]
+  require after.receipts.last() is some(added)
+    and after.receipts == before.receipts + [added]
     and added.date == before.date
-    and before.is_open(added.paid, findings)
+    and before.is_open(added.total, findings)
 
   claim after.is_clear(findings)
 
@@ -169,10 +170,10 @@ pub spec fn Account.counts_like(self, other: Account, date: Date) -> Bool {
   @is_dated() == other.is_dated()
     and other.filed.size <= @filed.size
     and identical(@filed[..other.filed.size], other.filed[..])
-    and @first_paid[..other.filed.size] == other.first_paid
+    and @paid_as_filed[..other.filed.size] == other.paid_as_filed
     and (every at in other.filed.size..@filed.size { @filed[at].period.end >= date })
     and received_by(@revisions, date) == received_by(other.revisions, date)
-    and settled_by(@settlements, date) == settled_by(other.settlements, date)
+    and settled_by(@receipts, date) == settled_by(other.receipts, date)
 }
 
 pub proof fn ledgers_agree(one: Account, other: Account, date: Date) {
@@ -209,21 +210,21 @@ proof fn removal_is_ignored(revisions: [Revision], id: Str, date: Date) {
 // ended.
 spec fn is_reconciled(
   filed: [Position],
-  first_paid: [Paid],
-  paid: [Paid],
-  settlements: [Settled],
+  paid_as_filed: [Paid],
+  paid_to_date: [Paid],
+  receipts: [Receipt],
 ) -> Bool {
-  paid.size == filed.size
-    and first_paid.size == filed.size
-    and paid.sum(each => each.interest.units)
-      == first_paid.sum(each => each.interest.units)
-        + settlements.sum(settled => settled.paid.interest.units)
-    and paid.sum(each => each.penalty.units)
-      == first_paid.sum(each => each.penalty.units)
-        - settlements.sum(settled => settled.paid.penalty.units)
+  paid_to_date.size == filed.size
+    and paid_as_filed.size == filed.size
+    and paid_to_date.sum(paid => paid.interest.units)
+      == paid_as_filed.sum(paid => paid.interest.units)
+        + receipts.sum(receipt => receipt.total.interest.units)
+    and paid_to_date.sum(paid => paid.penalty.units)
+      == paid_as_filed.sum(paid => paid.penalty.units)
+        - receipts.sum(receipt => receipt.total.penalty.units)
     and every at, position in filed {
-      paid[at] == first_paid[at]
-        or (settlements.last() is some(latest) and position.period.end < latest.date)
+      paid_to_date[at] == paid_as_filed[at]
+        or (receipts.last() is some(latest) and position.period.end < latest.date)
     }
 }
 
@@ -232,7 +233,7 @@ pub spec fn Account.is_up_to(self, date: Date, count: Int) -> Bool {
   0 <= count <= @filed.size
     and (every at, position in @filed { (at < count) == (position.period.end < date) })
     and (every revision in @revisions { revision.received is some(day) and day <= date })
-    and every settled in @settlements { settled.date <= date }
+    and every receipt in @receipts { receipt.date <= date }
 }
 
 // A statement's penalty and interest balances are those periods' open corrections in `reassess`.
@@ -252,25 +253,25 @@ pub proof fn balances_are_the_open_corrections(bank: Account, date: Date, count:
   prove if count < ledger.filed.size { bank.filed[count].period.end < date }
   prove ledger.filed.size == count
   prove ledger.revisions == bank.revisions
-  prove ledger.settlements == bank.settlements
+  prove ledger.receipts == bank.receipts
   assessment.later_periods_are_ignored(
     corrected(ledger.filed, ledger.revisions),
     corrected(bank.filed, bank.revisions),
     count,
   )
   prove periods.map(period => period.revised) == ledger.findings()
-  prove periods.map(period => period.paid) == bank.paid[..count]
-  prove bank.paid[count..] == bank.first_paid[count..]
+  prove periods.map(period => period.paid) == bank.paid_to_date[..count]
+  prove bank.paid_to_date[count..] == bank.paid_as_filed[count..]
   prove periods.sum(period => period.revised.interest.units)
     == ledger.findings().sum(finding => finding.interest.units)
   prove periods.sum(period => penalty_due(period.revised))
     == ledger.findings().sum(finding => penalty_due(finding))
   prove periods.sum(period => period.paid.interest.units)
-    == bank.paid[..count].sum(paid => paid.interest.units)
+    == bank.paid_to_date[..count].sum(paid => paid.interest.units)
   prove periods.sum(period => period.paid.penalty.units)
-    == bank.paid[..count].sum(paid => paid.penalty.units)
-  prove bank.paid == bank.paid[..count] + bank.first_paid[count..]
-  prove bank.first_paid == ledger.first_paid + bank.first_paid[count..]
+    == bank.paid_to_date[..count].sum(paid => paid.penalty.units)
+  prove bank.paid_to_date == bank.paid_to_date[..count] + bank.paid_as_filed[count..]
+  prove bank.paid_as_filed == ledger.paid_as_filed + bank.paid_as_filed[count..]
   prove ledger.open_interest(ledger.findings()) == corrections.unpaid_interest(periods)
   prove ledger.open_penalty(ledger.findings()) == -corrections.unpaid_penalties(periods)
 }

@@ -1,4 +1,5 @@
-// Exact amounts and rates, and the one way that they're rounded.
+// Exact amounts and rates. `nearest_cent` rounds requirements, penalties and interest on reserves.
+// The carryover limit and late interest are rounded in their own ways, where they're worked out.
 
 pub type Money = Decimal(2)
 pub type Amount = Money where it >= 0, "can't be negative"

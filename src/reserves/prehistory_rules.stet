@@ -108,8 +108,8 @@ pub spec fn Account.differs_only_in_recorded(self, other: Account) -> Bool {
   @filed.size == other.filed.size
     and (every at, position in @filed { position.differs_only_in_priors(other.filed[at]) })
     and @revisions == other.revisions
-    and @settlements.is_empty()
-    and other.settlements.is_empty()
+    and @receipts.is_empty()
+    and other.receipts.is_empty()
 }
 
 pub proof fn only_offenses_differ(one: Account, other: Account, policy: Policy, at: Size) {

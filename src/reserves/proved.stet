@@ -167,7 +167,7 @@ pub fn nothing_is_paid_twice(before: Account) -> Bool {
 // Follows the money for one period through any calls. What had been paid at first, each correction
 // that was settled and the one that's still open add up to exactly what's due in the end.
 pub fn payments_add_up(before: Account, at: Size, calls: [Call]) -> Bool {
-  proved require at < before.payments().size
+  proved require at < before.paid_so_far().size
 
   claim result
 
@@ -175,8 +175,8 @@ pub fn payments_add_up(before: Account, at: Size, calls: [Call]) -> Bool {
   first = bank.reassess()[at].paid
   var interest = i128(first.interest.units), penalty = i128(first.penalty.units)
   for call in calls {
-    invariant interest == bank.payments()[at].interest.units
-    invariant penalty == bank.payments()[at].penalty.units
+    invariant interest == bank.paid_so_far()[at].interest.units
+    invariant penalty == bank.paid_so_far()[at].penalty.units
 
     open = bank.reassess()[at]
     _ = call.make(edit bank)
