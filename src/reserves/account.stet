@@ -1,6 +1,12 @@
 // One bank's reserve account. What was first filed is never overwritten and no finding is stored,
 // so undoing an amendment only has to forget it.
-part account_ledger, account_rules, account_warnings, ledger_rules, prehistory, prehistory_rules
+part account_ledger
+part account_rules
+part account_settlements
+part account_warnings
+part ledger_rules
+part prehistory
+part prehistory_rules
 
 import json { Json }
 import time { Date }
@@ -325,22 +331,6 @@ pub fn Account.reassess(self) -> List<Reassessed> {
     revised: revised[at],
     paid: @paid_to_date[at],
   })
-}
-
-// Records that every correction has been paid, so that none is asked for again. It has no date, so
-// the account can give no statement afterward.
-pub fn Account.settle(edit self) {
-  claim never panics
-  claim identical(@filed, old @filed) and @revisions == old @revisions
-  claim @has_undated_settlement
-  claim every at, finding in @findings() {
-    @paid_to_date[at].interest == finding.interest
-      and @paid_to_date[at].penalty == finding.penalty()
-  }
-
-  @paid_to_date =
-    @findings().map(finding => Paid { interest: finding.interest, penalty: finding.penalty() })
-  @has_undated_settlement = true
 }
 
 fn corrected(filed: [Position], revisions: [Revision]) -> List<Position> {

@@ -1,13 +1,6 @@
 // An account as it stood on a date.
 part of account
 
-// The account's record of a Settlement that it accepted: what was paid to the bank, and for what.
-// It's kept, and not worked out again, so that an undo can't change it.
-data Receipt { date: Date, total: Figures, items: List<ReceiptItem> }
-
-// The net correction that a settlement paid for one period. Most have none, and aren't listed.
-data ReceiptItem { at: Size, cents: i128 }
-
 // All that counts on a date. A statement is made from this alone, so nothing later can change it.
 type Ledger {
   date: Date,
@@ -33,73 +26,6 @@ pub fn Account.statement(self, date: Date) -> Statement fails Refusal {
 
   @check_dated()
   @ledger_on(date).statement() else fail :figures_too_large(date)
-}
-
-// Records a payment of the whole balance on its date. Make the filings and amendments that count on
-// that date first, since they're refused afterward.
-pub fn Account.settle_on(edit self, settlement: Settlement) fails Refusal {
-  spec was = (old self).ledger_on(settlement.date)
-
-  claim succeeds
-    == ((old self).is_dated()
-      and (old @receipts).all(receipt => receipt.date < settlement.date)
-      and was.is_settled_by(settlement.net_to_bank, was.findings()))
-  claim if fails { identical(self, old self) }
-  claim identical(@filed, old @filed) and @paid_as_filed == old @paid_as_filed
-  claim if succeeds {
-    @receipts.last() is some(added)
-      and @receipts == old @receipts + [added]
-      and added.date == settlement.date
-      and was.is_open(added.total, was.findings())
-      and pays_up(added.items, old @paid_to_date, @paid_to_date, was.findings())
-  }
-
-  // Nothing is left open on its date.
-  claim if succeeds {
-    @ledger_on(settlement.date).is_clear(@ledger_on(settlement.date).findings())
-  } by {
-    if succeeds {
-      settling_clears(was, @ledger_on(settlement.date), was.findings())
-    }
-  }
-
-  date = settlement.date
-  @check_dated()
-  if @receipts.last() is some(previous) and date <= previous.date {
-    fail :settlement_out_of_order(date, previous.date)
-  }
-
-  ledger = @ledger_on(date)
-  findings = ledger.findings()
-  open = ledger.balance(findings) else fail :figures_too_large(date)
-  if settlement.net_to_bank != open.net_to_bank {
-    fail :wrong_settlement(date, settlement.net_to_bank, open.net_to_bank)
-  }
-
-  var items = List<ReceiptItem>()
-  for at, finding in findings {
-    invariant pays_up(items, old @paid_to_date, @paid_to_date, findings[..at])
-
-    cents = net_cents(finding, @paid_to_date[at])
-    if cents != 0 { items.push(ReceiptItem { at, cents }) }
-    @paid_to_date[at] = Paid { interest: finding.interest, penalty: finding.penalty() }
-  }
-
-  // These steps show that the paid figures have moved by just what this settlement records.
-  spec counted = findings.size
-  prove ledger.receipts == @receipts
-  prove @paid_to_date[counted..] == @paid_as_filed[counted..]
-  prove @paid_to_date[..counted].map(paid => paid.interest.units)
-    == findings.map(finding => finding.interest.units)
-  prove @paid_to_date[..counted].map(paid => paid.penalty.units)
-    == findings.map(finding => penalty_due(finding))
-  prove @paid_to_date.sum(paid => paid.interest.units)
-    == findings.sum(finding => finding.interest.units)
-      + @paid_as_filed[counted..].sum(paid => paid.interest.units)
-  prove @paid_to_date.sum(paid => paid.penalty.units)
-    == findings.sum(finding => penalty_due(finding))
-      + @paid_as_filed[counted..].sum(paid => paid.penalty.units)
-  @receipts.push(Receipt { date, total: open, items })
 }
 
 fn Account.check_dated(self) fails Refusal {

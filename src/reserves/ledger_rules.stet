@@ -228,6 +228,35 @@ spec fn is_reconciled(
     }
 }
 
+// A settlement moves the paid figures by just what its receipt records.
+proof fn settling_reconciles(
+  before: Account,
+  ledger: Ledger,
+  findings: [Finding],
+  added: Receipt,
+  paid_to_date: [Paid],
+) {
+  require before.is_dated(), every receipt in before.receipts { receipt.date < added.date }
+  require ledger.is_what_counts(before, added.date), findings.size == ledger.filed.size
+  require ledger.is_open(added.total, findings)
+  require pays_up(added.items, before.paid_to_date, paid_to_date, findings)
+
+  claim is_reconciled(before.filed, before.paid_as_filed, paid_to_date, before.receipts + [added])
+
+  counted = findings.size
+  uncounted = before.paid_as_filed[counted..]
+  prove ledger.receipts == before.receipts
+  prove paid_to_date[counted..] == uncounted
+  prove paid_to_date[..counted].map(paid => paid.interest.units)
+    == findings.map(finding => finding.interest.units)
+  prove paid_to_date[..counted].map(paid => paid.penalty.units)
+    == findings.map(finding => penalty_due(finding))
+  prove paid_to_date.sum(paid => paid.interest.units)
+    == findings.sum(finding => finding.interest.units) + uncounted.sum(paid => paid.interest.units)
+  prove paid_to_date.sum(paid => paid.penalty.units)
+    == findings.sum(finding => penalty_due(finding)) + uncounted.sum(paid => paid.penalty.units)
+}
+
 // Says that every amendment and settlement counts on the date, and just the first `count` periods.
 pub spec fn Account.is_up_to(self, date: Date, count: Int) -> Bool {
   0 <= count <= @filed.size
