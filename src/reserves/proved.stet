@@ -27,6 +27,8 @@ fn Call.make(self, edit bank: Account) -> Bool {
 
 fn Call.is_payment(self) -> Bool { self is :settle | :settle_on(_) }
 
+fn has_payment(calls: [Call]) -> Bool { calls.any(call => call.is_payment()) }
+
 spec fn Call.names(self, id: Str) -> Bool {
   match self {
     :amend(amendment) => amendment.id == id
@@ -63,83 +65,34 @@ pub fn earlier_periods_are_untouched(before: Account, amendment: Amendment, at: 
   now[at] == was[at]
 }
 
-// An amendment that was accepted can be undone, and then every figure is what it was.
-pub fn undo_restores_every_figure(before: Account, amendment: Amendment) -> Bool {
-  claim result
-
-  var after = copy before
-  after.amend(amendment) catch _ { return true }
-  prove before.lacks_only(amendment.id, after)
-  after.undo(amendment.id) catch _ { return false }
-
-  // The account itself is as it was, so its statements are too.
-  prove identical(after, before)
-  after.reassess() == before.reassess()
-}
-
-// Undoing one amendment after another was made gives what that other would have given alone.
-pub fn undo_leaves_no_trace(before: Account, undone: Amendment, kept: Amendment) -> Bool {
-  claim result
-
-  var both = copy before, alone = copy before
-  both.amend(undone) catch _ { return true }
-  prove alone.lacks_only(undone.id, both)
-  both.amend(kept) catch _ { return true }
-  alone.amend(kept) catch _ { return false }
-  both.undo(undone.id) catch _ { return false }
-
-  // The accounts themselves are the same, and not only their figures.
-  prove identical(both, alone)
-  both.reassess() == alone.reassess()
-}
-
-// However many filings, settlements and other amendments or undos came after an amendment, undoing
-// it gives the findings that they would have given without it. Each is accepted or refused alike,
-// unless the amendment or a settlement has a date, which can rule out a later call.
-pub fn late_undo_leaves_no_trace(before: Account, undone: Amendment, calls: [Call]) -> Bool {
+// Undoing an amendment leaves no trace of it, after any other calls or none, with or without dates.
+// `plain` never has the amendment. It's given each call that `amended` accepted, and has to accept
+// it too. A dated settlement is the exception, since its amount is `amended`'s own balance.
+pub fn undo_leaves_no_trace(before: Account, undone: Amendment, calls: [Call]) -> ProofOnly<Bool> {
   proved require every call in calls { not call.names(undone.id) }
 
   claim result
 
   var amended = copy before, plain = copy before
-  amended.amend(undone) catch _ { return true }
-  has_dates = undone.received is not none or calls.any(made => made is :settle_on(_))
+  amended.amend(undone) catch _ { return proof_only(true) }
   for at, call in calls {
     invariant plain.lacks_only(undone.id, amended) and amended.has_amendment(undone.id)
-    invariant has_dates or plain.has_the_dates_of(undone.id, amended)
-    invariant calls[..at].any(made => made.is_payment()) or plain.has_paid_like(amended)
+    invariant has_payment(calls[..at]) or plain.has_paid_like(amended)
 
-    if not make_on_both(call, edit plain, edit amended, undone.id, has_dates) { return false }
+    if not repeat_if_accepted(call, edit plain, edit amended, undone.id) {
+      return proof_only(false)
+    }
   }
 
-  amended.undo(undone.id) catch _ { return false }
-  if not calls.any(made => made.is_payment()) {
-    prove identical(amended, plain)
-    return amended.reassess() == plain.reassess()
-  }
-
-  // An undo doesn't take back a payment, so after a settlement only the findings are the same.
-  amended.reassess().map(period => period.original)
-      == plain.reassess().map(period => period.original)
-    and amended.reassess().map(period => period.revised)
-      == plain.reassess().map(period => period.revised)
+  matches_once_undone(plain, amended, undone.id, has_payment(calls))
 }
 
-// Returns true if both accounts accept the call, or both refuse it. With dates, a call is made on
-// `plain` only if `amended` accepts it, and not if it's a settlement of `amended`'s own balance.
-fn make_on_both(
-  call: Call,
-  edit plain: Account,
-  edit amended: Account,
-  id: Str,
-  has_dates: Bool,
-) -> Bool {
+// Returns false if `plain` refuses a call that `amended` accepts.
+fn repeat_if_accepted(call: Call, edit plain: Account, edit amended: Account, id: Str) -> Bool {
   proved require plain.lacks_only(id, amended), amended.has_amendment(id), not call.names(id)
-  proved require has_dates or (plain.has_the_dates_of(id, amended) and call is not :settle_on(_))
 
   claim result
   claim plain.lacks_only(id, amended) and amended.has_amendment(id)
-  claim has_dates or plain.has_the_dates_of(id, amended)
   claim if not call.is_payment() and (old plain).has_paid_like(old amended) {
     plain.has_paid_like(amended)
   }
@@ -148,10 +101,78 @@ fn make_on_both(
     proof account.undos_commute(amended, id, other)
   }
 
-  is_accepted = call.make(edit amended)
-  if call is :settle_on(_) or (has_dates and not is_accepted) { return true }
+  if not call.make(edit amended) or call is :settle_on(_) { return true }
 
-  call.make(edit plain) == is_accepted
+  call.make(edit plain)
+}
+
+// A date can rule out a later call, which an undo doesn't bring back. If the amendment has none,
+// and no later settlement has, then both accounts are given every call, and refuse the same ones.
+pub fn an_undated_amendment_rules_out_no_call(
+  before: Account,
+  undone: Amendment,
+  calls: [Call],
+) -> ProofOnly<Bool> {
+  proved require undone.received is none
+  proved require every call in calls { not call.names(undone.id) and call is not :settle_on(_) }
+
+  claim result
+
+  var amended = copy before, plain = copy before
+  amended.amend(undone) catch _ { return proof_only(true) }
+  for at, call in calls {
+    invariant plain.lacks_only(undone.id, amended) and amended.has_amendment(undone.id)
+    invariant plain.has_the_dates_of(undone.id, amended)
+    invariant has_payment(calls[..at]) or plain.has_paid_like(amended)
+
+    if not make_on_both(call, edit plain, edit amended, undone.id) { return proof_only(false) }
+  }
+
+  matches_once_undone(plain, amended, undone.id, has_payment(calls))
+}
+
+// Returns true if both accounts accept the call, or both refuse it.
+fn make_on_both(call: Call, edit plain: Account, edit amended: Account, id: Str) -> Bool {
+  proved require plain.lacks_only(id, amended), amended.has_amendment(id), not call.names(id)
+  proved require plain.has_the_dates_of(id, amended), call is not :settle_on(_)
+
+  claim result
+  claim plain.lacks_only(id, amended) and amended.has_amendment(id)
+  claim plain.has_the_dates_of(id, amended)
+  claim if not call.is_payment() and (old plain).has_paid_like(old amended) {
+    plain.has_paid_like(amended)
+  }
+
+  if call is :undo(other) {
+    proof account.undos_commute(amended, id, other)
+  }
+
+  call.make(edit amended) == call.make(edit plain)
+}
+
+// What both of those promise in the end. The undo is accepted, and the findings are then `plain`'s.
+// So is the whole account, and with it every statement, unless there was a payment, which an undo
+// doesn't take back.
+fn matches_once_undone(
+  plain: Account,
+  amended: Account,
+  id: Str,
+  was_paid: Bool,
+) -> ProofOnly<Bool> {
+  proved require plain.lacks_only(id, amended), amended.has_amendment(id)
+  proved require was_paid or plain.has_paid_like(amended)
+
+  claim result
+
+  var undone = copy amended
+  undone.undo(id) catch _ { return proof_only(false) }
+  periods = undone.reassess()
+  expected = plain.reassess()
+  proof_only(
+    periods.map(period => period.original) == expected.map(period => period.original)
+      and periods.map(period => period.revised) == expected.map(period => period.revised)
+      and (was_paid or (identical(undone, plain) and periods == expected))
+  )
 }
 
 // Once the corrections are settled, none is asked for again.
