@@ -1,8 +1,11 @@
-// Reads a policy and its banks' records from JSON, and opens an account for each bank.
+// Reads a policy and its banks' records from JSON, opens an account for each bank, and asks the
+// library about them all. Each answer is a Map by the bank's name, in the order that they're
+// listed.
 import json { Json }
 import time { Date }
 import ./reserves/reserves {
-  Account, Amendment, Filing, Policy, Refusal, Regime, Settlement, Statement, Warning,
+  Account, Amendment, Filing, Policy, Reassessed, Refusal, Regime, Settlement, Statement, Totals,
+  Warning,
 }
 
 data CaseFile is Json { policy: List<Regime>, banks: List<BankRecord> }
@@ -15,7 +18,7 @@ data BankRecord {
   settlements: List<Settlement> = [],
 }
 
-pub data Case { policy: Policy, accounts: Map<Text, Account> }
+pub type Case { policy: Policy, accounts: Map<Text, Account> }
 
 pub type BadCase = duplicate_bank(Text) | shared_amendment_id(Text) | refused(bank: Text, Refusal)
 
@@ -63,7 +66,23 @@ pub fn Case.undo(edit self, id: Str) {
   fail Refusal.unknown_amendment(id)
 }
 
-// Each bank's statement, by its name.
+pub data Report { periods: List<Reassessed>, totals: Totals }
+
+pub fn Case.reports(self) -> Map<Text, Report> {
+  var reports = Map<Text, Report>()
+  for name, bank in @accounts {
+    periods = bank.reassess()
+    totals = reserves.totals(periods)
+    reports[name] = Report { periods, totals }
+  }
+
+  reports
+}
+
+pub fn Case.report_warnings(self) -> Map<Text, List<Warning>> {
+  Map.of_pairs(@accounts.map((name, bank) => (name, bank.warnings())))
+}
+
 pub fn Case.statements(self, date: Date) -> Map<Text, Statement> {
   var statements = Map<Text, Statement>()
   for name, bank in @accounts {
@@ -73,15 +92,11 @@ pub fn Case.statements(self, date: Date) -> Map<Text, Statement> {
   statements
 }
 
-// Each bank's warnings, by its name. They're for the report, unless a statement's date is given.
-pub fn Case.warnings(self, statement_date: Date?) -> Map<Text, List<Warning>> {
+pub fn Case.statement_warnings(self, date: Date) -> Map<Text, List<Warning>> {
   var warnings = Map<Text, List<Warning>>()
   for name, bank in @accounts {
-    warnings[name] = match statement_date {
-      some(date) => bank.statement_warnings(@policy, date) catch reason {
-        fail BadCase.refused(name, reason)
-      }
-      none => bank.warnings()
+    warnings[name] = bank.statement_warnings(@policy, date) catch reason {
+      fail BadCase.refused(name, reason)
     }
   }
 

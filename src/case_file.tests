@@ -4,7 +4,7 @@ const island: Str = embed "../examples/island.json"
 const settled: Str = embed "../examples/settled.json"
 
 fn Case.nets(self) -> List<Text> {
-  @accounts.map((name, bank) => "{name} {reserves.totals(bank.reassess()).net_to_bank}")
+  @reports().map((name, report) => "{name} {report.totals.net_to_bank}")
 }
 
 test "each bank's amendments are applied, and can be undone by id" {

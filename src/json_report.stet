@@ -1,10 +1,10 @@
-// Writes a case's findings and corrections for other programs to read.
+// Writes banks' findings and corrections for other programs to read.
 import json { Json }
 import time { Date }
-import ./case_file { Case }
+import ./case_file { Report }
 import ./reserves/reserves { Breach, Finding, Money, MoneyDays, Outcome, Paid, Reassessed, Totals }
 
-data Report is Json { banks: List<BankReport> }
+data Document is Json { banks: List<BankReport> }
 data BankReport { name: Text, periods: List<PeriodReport>, totals: Totals }
 
 data PeriodReport {
@@ -31,15 +31,14 @@ data FindingReport {
 
 data Source { period: Date, amount: MoneyDays }
 
-pub fn render(case: Case) -> Text {
-  var banks = List<BankReport>()
-  for name, bank in case.accounts {
-    history = bank.reassess()
-    periods = history.map(period => period_report(period, history))
-    banks.push(BankReport { name, periods, totals: reserves.totals(history) })
-  }
+pub fn render(reports: Map<Text, Report>) -> Text {
+  banks = reports.map((name, report) => BankReport {
+    name,
+    periods: report.periods.map(period => period_report(period, report.periods)),
+    totals: report.totals,
+  })
 
-  json.pretty(json.encode(Report { banks })) + "\n"
+  json.pretty(json.encode(Document { banks })) + "\n"
 }
 
 fn period_report(period: Reassessed, history: [Reassessed]) -> PeriodReport {

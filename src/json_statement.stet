@@ -4,11 +4,11 @@ import json { Json }
 import time { Date }
 import ./reserves/reserves { Effect, Figures, Line, Statement }
 
-data Report is Json { date: Date, banks: List<BankReport> }
-data BankReport { name: Text, lines: List<LineReport>, balance: Figures }
+data Document is Json { date: Date, banks: List<BankStatement> }
+data BankStatement { name: Text, lines: List<StatementLine>, balance: Figures }
 
 // A field that's none is left out.
-data LineReport {
+data StatementLine {
   kind: Text,
   date: Date?,
   id: Text?,
@@ -18,18 +18,18 @@ data LineReport {
 }
 
 pub fn render(date: Date, statements: Map<Text, Statement>) -> Text {
-  banks = statements.map((name, statement) => BankReport {
+  banks = statements.map((name, statement) => BankStatement {
     name,
-    lines: statement.lines.map(line_report),
+    lines: statement.lines.map(statement_line),
     balance: statement.balance,
   })
 
-  json.pretty(json.encode(Report { date, banks })) + "\n"
+  json.pretty(json.encode(Document { date, banks })) + "\n"
 }
 
-fn line_report(line: Line) -> LineReport {
+fn statement_line(line: Line) -> StatementLine {
   effect: Effect? = if line.entry is :amendment(amended) { amended } else { none }
-  LineReport {
+  StatementLine {
     kind: match line.entry {
       :as_filed => "as_filed"
       :amendment(_) => "amendment"

@@ -24,22 +24,32 @@ Options is cli.Cli {
 }
 
 // Nothing is printed until all of this is ready, so a refused run prints only its refusal.
-data Answer { report: Text, warnings: Map<Text, List<Warning>> }
+data Answer { output: Text, warnings: Map<Text, List<Warning>> }
 
 fn answer_for(source: [u8], options: Options) -> Answer {
   var case = Case.read(source)
   for id in options.undo { case.undo(id) }
-  Answer { report: report_on(case, options), warnings: case.warnings(options.statement) }
+  match options.statement {
+    some(date) => answer_with_statements(case, date, options.json)
+    none => answer_with_reports(case, options.json)
+  }
 }
 
-fn report_on(case: Case, options: Options) -> Text {
-  if options.statement is some(date) {
-    statements = case.statements(date)
-    if options.json { return json_statement.render(date, statements) }
-    return text_statement.render(statements)
+fn answer_with_reports(case: Case, as_json: Bool) -> Answer {
+  reports = case.reports()
+  output = if as_json { json_report.render(reports) } else { text_report.render(reports) }
+  Answer { output, warnings: case.report_warnings() }
+}
+
+fn answer_with_statements(case: Case, date: Date, as_json: Bool) -> Answer {
+  statements = case.statements(date)
+  output = if as_json {
+    json_statement.render(date, statements)
+  } else {
+    text_statement.render(statements)
   }
 
-  if options.json { json_report.render(case) } else { text_report.render(case) }
+  Answer { output, warnings: case.statement_warnings(date) }
 }
 
 fn complain(exit_code: u8, message: Str) -> u8 {
@@ -61,7 +71,7 @@ fn main() -> u8 {
     for warning in warnings { warn(bank, warning) }
   }
 
-  io.with_stdout(add => add(answer.report)) catch e { return complain(3, "output was lost: {e}") }
+  io.with_stdout(add => add(answer.output)) catch e { return complain(3, "output was lost: {e}") }
 
   0
 }

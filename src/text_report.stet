@@ -1,21 +1,20 @@
-// Lays out a case's findings and corrections for people to read.
+// Lays out banks' findings and corrections for people to read.
 import printf
 import unicode { Align }
-import ./case_file { Case }
-import ./reserves/reserves { Finding, Money, Outcome, Reassessed, Totals }
+import ./case_file { Report }
+import ./reserves/reserves { Finding, Outcome, Reassessed, Totals }
+import ./text_amounts { figure, who_owes }
 
-pub fn render(case: Case) -> Text {
-  var report = ""
-  for name, bank in case.accounts {
-    periods = bank.reassess()
-    totals = reserves.totals(periods)
-    report.add("{printf.replace_control_chars(name)}\n\n")
-    report.add("{findings_table(periods)}\n")
-    report.add("{corrections_table(periods)}\n")
-    report.add("{bottom_line(totals)}\n\n")
+pub fn render(reports: Map<Text, Report>) -> Text {
+  var text = ""
+  for name, report in reports {
+    text.add("{printf.replace_control_chars(name)}\n\n")
+    text.add("{findings_table(report.periods)}\n")
+    text.add("{corrections_table(report.periods)}\n")
+    text.add("{bottom_line(report.totals)}\n\n")
   }
 
-  report + "* In money-days: a balance times the days that it was held.\n"
+  text + "* In money-days: a balance times the days that it was held.\n"
 }
 
 // A period that the amendments changed has its original finding on a second row.
@@ -72,17 +71,3 @@ fn bottom_line(totals: Totals) -> Text {
   interest = figure(totals.interest_correction)
   "Penalties change by {penalties} and interest by {interest}. {who_owes(totals.net_to_bank)}"
 }
-
-pub fn who_owes(net_to_bank: Money) -> Text {
-  // The sign is dropped from the text, since the most negative Money has no absolute value.
-  net = figure(net_to_bank)
-  if net_to_bank > 0 {
-    "The bank is owed {net}."
-  } else if net_to_bank < 0 {
-    "The bank owes {net.trim_prefix("-")}."
-  } else {
-    "Nothing is owed on balance."
-  }
-}
-
-pub fn figure<D: Decimal>(value: D) -> Text { value.text().with_commas() }

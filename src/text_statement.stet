@@ -2,7 +2,7 @@
 import printf
 import unicode
 import ./reserves/reserves { Effect, Figures, Line, Statement }
-import ./text_report { figure, who_owes }
+import ./text_amounts { figure, who_owes }
 
 pub fn render(statements: Map<Text, Statement>) -> Text {
   statements.map((name, statement) => page(name, statement)).join("\n")
