@@ -1,33 +1,12 @@
 import ./corrections { Totals }
 import ./money { Money }
-import ./policy { Regime }
-import ./samples { day, deposits_of, sample_terms, span, ten_day_policy }
-
-// These deposits require an average of 1,000.
-fn filing_of(at: Int, daily: Amount) -> Filing {
-  Filing {
-    period: day(10 * at),
-    deposits: deposits_of(10_000),
-    holdings: List.filled(10, daily),
-    paid: Paid { interest: 0 },
-  }
-}
-
-fn account_holding(averages: [Amount]) -> Account {
-  var account = Account()
-  for at, average in averages { account.file(ten_day_policy(), filing_of(at, average)) }
-  account
-}
-
-fn amendment_of(id: Str, at: Int, demand: Amount) -> Amendment {
-  Amendment { id, period: day(10 * at), deposits: deposits_of(demand) }
-}
-
-fn Amendment.on(self, received_day: Int) -> Amendment {
-  Amendment { ..self, received: day(received_day) }
-}
+import ./samples { account_holding, amendment_of, day, deposits_of, filing_of, ten_day_policy }
 
 fn Account.penalties(self) -> List<Amount> { @findings().map(finding => finding.penalty()) }
+
+fn Account.totals(self) -> Totals { corrections.totals(@reassess()) }
+
+const nothing_owed = Totals { interest_correction: 0, penalty_correction: 0, net_to_bank: 0 }
 
 test "only the average matters, and not any one day" {
   var account = Account()
@@ -126,18 +105,18 @@ test "a bad amendment or undo is refused, and changes nothing" {
 
 test "an amendment is received after its period's last day" {
   var account = account_holding([1_000, 1_000])
-  amendment = amendment_of("a", 1, 11_000)
-  expect account.amend(amendment.on(each(0, 10, 19))) fails :received_too_soon("a", _)
-  account.amend(amendment.on(20))
+  too_soon = amendment_of("a", 1, 11_000, received_day: each(0, 10, 19))
+  expect account.amend(too_soon) fails :received_too_soon("a", _)
+  account.amend(amendment_of("a", 1, 11_000, received_day: 20))
   expect account.penalties() == [0, 1]
 }
 
 test "received dates never fall, even across an undated amendment, but an undone one is forgotten" {
   var account = account_holding([1_000])
-  account.amend(amendment_of("a", 0, 11_000).on(30))
-  account.amend(amendment_of("b", 0, 12_000).on(30))
+  account.amend(amendment_of("a", 0, 11_000, received_day: 30))
+  account.amend(amendment_of("b", 0, 12_000, received_day: 30))
   account.amend(amendment_of("c", 0, 13_000))
-  early = amendment_of("d", 0, 14_000).on(29)
+  early = amendment_of("d", 0, 14_000, received_day: 29)
   expect account.amend(early) fails :received_out_of_order("d", _)
   expect account.penalties() == [3]
 
@@ -146,10 +125,6 @@ test "received dates never fall, even across an undated amendment, but an undone
   account.amend(early)
   expect account.penalties() == [4]
 }
-
-fn Account.totals(self) -> Totals { corrections.totals(@reassess()) }
-
-const nothing_owed = Totals { interest_correction: 0, penalty_correction: 0, net_to_bank: 0 }
 
 test "corrections are measured from what was really paid" {
   var account = Account()
@@ -185,150 +160,4 @@ test "a total that doesn't fit is refused" {
   }
 
   expect account.totals() fails corrections.TotalTooLarge {}
-}
-
-// The bank's first filing is for period `first`, and the `listed` periods are on record.
-fn account_listing(listed: [Int], first: Int, averages: [Amount]) -> Account {
-  var account = Account.with_recorded_breaches(ten_day_policy(), listed.map(at => day(10 * at)))
-  for at, average in averages {
-    account.file(ten_day_policy(), filing_of(first + at, average))
-  }
-
-  account
-}
-
-fn Account.offenses(self) -> List<Int> {
-  @findings().map(finding => finding.breach?.offense else 0)
-}
-
-test "a recorded breach counts for as long as the lookback reaches it, as filed too" {
-  account = account_listing([0], 2, [900, 900, 900])
-  expect account.offenses() == [2, 3, 3]
-  expect account.penalties() == [2, 2.5, 2.5]
-  expect account.reassess().all(period => period.original == period.revised)
-  expect account_listing([0], 4, [900]).offenses() == [1]
-}
-
-test "no period counts twice, and none counts for itself or an earlier one" {
-  expect account_listing([5, 2, 1, 3, 1, 2], 2, [900, 900]).offenses() == [2, 3]
-}
-
-test "a recorded breach that an amendment clears stops counting, until that's undone" {
-  var account = account_listing([0, 1], 1, [900, 900])
-  account.amend(amendment_of("a", 1, 9_000))
-  expect account.offenses() == [0, 2]
-  expect account.reassess()[1].original.breach?.offense == 3
-  account.undo("a")
-  expect account.offenses() == [2, 3]
-}
-
-test "a recorded breach that an amendment revealed counts only while it stands" {
-  var account = account_listing([0], 0, [1_000, 900])
-  expect account.offenses() == [0, 1]
-  account.amend(amendment_of("a", 0, 11_000))
-  expect account.offenses() == [1, 2]
-  account.amend(amendment_of("b", 0, 10_000))
-  expect account.offenses() == [0, 1]
-}
-
-test "a recorded breach has to be on a period's first day" {
-  bad = day(each(-10, 1, 9, 60))
-  expect Account.with_recorded_breaches(ten_day_policy(), [
-    day(0),
-    bad,
-  ]) fails :breach_not_in_calendar(_)
-}
-
-test "the first filing's policy says how far back a recorded breach is, so it has to have it" {
-  var account = account_listing([1], 0, [])
-  shorter = Policy([Regime { terms: sample_terms(), periods: [span(40, 10), span(50, 10)] }])
-  expect account.file(shorter, filing_of(4, 900)) fails :breach_not_in_calendar(_)
-
-  periods = List.filled_by(9, at => span(10 * (at - 4), 10))
-  account.file(Policy([Regime { terms: sample_terms(), periods }]), filing_of(3, 900))
-  account.file(shorter, filing_of(4, 900))
-  account.file(shorter, filing_of(5, 900))
-  expect account.offenses() == [2, 3, 3]
-}
-
-test "only the next period is warned of, from the day after it ends" {
-  (account, start) = each(
-    (Account(), 0),
-    (account_holding([1_000, 1_000]), 20),
-    (account_listing([], 3, [1_000]), 40),
-  )
-  expect account.statement_warnings(ten_day_policy(), day(each(-1, start + 9))) == []
-  expect account.statement_warnings(ten_day_policy(), day(each(start + 10, 999)))
-    == [:unfiled_period(day(start))]
-}
-
-test "a missing filing is looked for in the policy that's given" {
-  account = account_listing([], 5, [1_000])
-  expect account.statement_warnings(each(ten_day_policy(), Policy([])), day(999)) == []
-
-  newer = Policy([Regime { terms: sample_terms(), periods: [span(70, 10), span(80, 10)] }])
-  expect account.statement_warnings(newer, day(999)) == [:unfiled_period(day(70))]
-}
-
-fn might_be_covered(periods: [Int]) -> List<Warning> {
-  periods.map(at => Warning.might_be_covered(day(10 * at)))
-}
-
-test "a breach is warned of if an unfiled period that isn't on record could carry into it" {
-  short: List<Amount> = [900, 900, 900]
-  expect account_listing([], 0, short).warnings() == []
-  expect account_listing([], 2, short).warnings() == might_be_covered([2, 3])
-  expect account_listing([1], 2, short).warnings() == might_be_covered([2])
-  expect account_listing([0, 1], 2, short).warnings() == []
-}
-
-test "an unknown surplus reaches as far as its own period's terms allow" {
-  terms = sample_terms()
-  policy = Policy([
-    Regime { terms: Terms { ..terms, carry_periods: 4 }, periods: [span(0, 10)] },
-    Regime { terms: Terms { ..terms, carry_periods: 9, carry_limit: 0 }, periods: [span(10, 10)] },
-    Regime { terms: Terms { ..terms, carry_periods: 0 }, periods: [span(20, 10), span(30, 10)] },
-  ])
-  var account = Account()
-  account.file(policy, filing_of(3, 900))
-
-  // A later filing's policy has no say about the periods before the first.
-  for at in 4..6 { account.file(ten_day_policy(), filing_of(at, 900)) }
-  expect account.warnings() == might_be_covered([3, 4])
-}
-
-test "warnings follow amendments and undos, and a statement's only what counts on its date" {
-  var account = account_listing([], 4, [900, 1_000])
-  account.amend(amendment_of("a", 5, 11_000).on(70))
-  expect account.warnings() == might_be_covered([4, 5])
-  expect account.statement_warnings(ten_day_policy(), day(49)) == []
-  expect account.statement_warnings(ten_day_policy(), day(each(50, 69))) == might_be_covered([4])
-  expect account.statement_warnings(ten_day_policy(), day(70)) == might_be_covered([4, 5])
-
-  account.amend(amendment_of("b", 4, 9_000))
-  expect account.warnings() == might_be_covered([5])
-  expect account.statement_warnings(ten_day_policy(), day(70)) fails :undated_amendments(["b"])
-
-  account.undo("a")
-  expect account.warnings() == []
-}
-
-test "a listed period is warned of only while it's filed and compliant" {
-  var account = account_listing([0, 1, 2], 1, [900])
-  expect account.warnings() == []
-  account.amend(amendment_of("a", 1, 9_000).on(21))
-  expect account.warnings() == [:recorded_but_compliant(day(10))]
-  expect account.statement_warnings(ten_day_policy(), day(20)) == []
-  account.undo("a")
-  expect account.warnings() == []
-}
-
-test "warnings come by kind, and then oldest first" {
-  account = account_listing([3, 1, 3], 1, [1_000, 900, 1_000])
-  expect account.statement_warnings(ten_day_policy(), day(50)) == [
-    :unfiled_period(day(40)),
-    :might_be_covered(day(20)),
-    :recorded_but_compliant(day(10)),
-    :recorded_but_compliant(day(30)),
-  ]
 }

@@ -1,5 +1,7 @@
 // Values that several modules' tests start from.
 import time { Date }
+import ./account { Account, Amendment, Filing }
+import ./corrections { Paid }
 import ./money { Amount, AnnualRate }
 import ./policy { Deposits, Period, Policy, Regime, Terms }
 
@@ -34,4 +36,38 @@ pub fn ten_day_policy(late_interest: AnnualRate = 0) -> Policy {
 
 pub fn deposits_of(demand: Amount, term: Amount = 0) -> Deposits {
   Map.of_pairs([("demand", demand), ("time", term)])
+}
+
+// The filing for period `at` of `ten_day_policy`. Its deposits require an average of 1,000, and the
+// bank has had the interest on that much.
+pub fn filing_of(at: Int, daily: Amount) -> Filing {
+  Filing {
+    period: day(10 * at),
+    deposits: deposits_of(10_000),
+    holdings: List.filled(10, daily),
+    paid: Paid { interest: 1 },
+  }
+}
+
+pub fn amendment_of(id: Str, at: Int, demand: Amount, received_day: Int? = none) -> Amendment {
+  Amendment {
+    id,
+    period: day(10 * at),
+    deposits: deposits_of(demand),
+    received: received_day.map(day),
+  }
+}
+
+// A bank that held these averages, from period `first` on. `recorded` has the periods of its
+// recorded breaches.
+pub fn account_holding(
+  averages: [Amount],
+  late_interest: AnnualRate = 0,
+  first: Int = 0,
+  recorded: [Int] = [],
+) -> Account {
+  policy = ten_day_policy(late_interest)
+  var bank = Account.with_recorded_breaches(policy, recorded.map(at => day(10 * at)))
+  for at, average in averages { bank.file(policy, filing_of(first + at, average)) }
+  bank
 }

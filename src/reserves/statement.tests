@@ -1,30 +1,9 @@
-import ./account { Account, Amendment, Filing, Settlement }
+import ./account { Account, Filing, Settlement }
 import ./corrections { Paid }
-import ./money { Amount, AnnualRate }
+import ./money { AnnualRate }
 import ./policy { Period, Policy, Regime, Terms }
-import ./samples { day, deposits_of, sample_terms, ten_day_policy }
-
-// These deposits require an average of 1,000, and the bank has had the interest on that much.
-fn filing_of(at: Int, daily: Amount) -> Filing {
-  Filing {
-    period: day(10 * at),
-    deposits: deposits_of(10_000),
-    holdings: List.filled(10, daily),
-    paid: Paid { interest: 1 },
-  }
-}
-
-fn account_holding(averages: [Amount], late_interest: AnnualRate = 0) -> Account {
-  var opened = Account()
-  for at, average in averages {
-    opened.file(ten_day_policy(late_interest), filing_of(at, average))
-  }
-
-  opened
-}
-
-fn amendment_of(id: Str, at: Int, demand: Amount, received_day: Int) -> Amendment {
-  Amendment { id, period: day(10 * at), deposits: deposits_of(demand), received: day(received_day) }
+import ./samples {
+  account_holding, amendment_of, day, deposits_of, filing_of, sample_terms, ten_day_policy,
 }
 
 fn figures_of(penalty: Money, interest: Money, late_interest: Money = 0) -> Figures {
@@ -37,6 +16,21 @@ fn effect_of(id: Str, revealed: [Int], cleared: [Int]) -> Entry {
     new_breaches: revealed.map(at => day(10 * at)),
     cleared_breaches: cleared.map(at => day(10 * at)),
   })
+}
+
+// Late interest of 0.1% a day.
+const late_rate: AnnualRate = 0.36
+
+fn settlement_of(on_day: Int, net_to_bank: Money) -> Settlement {
+  Settlement { date: day(on_day), net_to_bank }
+}
+
+// A penalty of 1.00 is revealed on day 19, and paid that day with 10 days' late interest.
+fn settled_account() -> Account {
+  var bank = account_holding([1_000], late_rate)
+  bank.amend(amendment_of("a", 0, 11_000, 19))
+  bank.settle_on(settlement_of(19, -1.01))
+  bank
 }
 
 test "a period counts from the day after it ends, and no amendment is blamed for its filing" {
@@ -72,9 +66,7 @@ test "an amendment's line covers the periods that have ended by the statement's 
 
 test "a statement is refused while any amendment has no date, or after an undated settlement" {
   var bank = account_holding([1_000])
-  for id in ["a", "b"] {
-    bank.amend(Amendment { ..amendment_of(id, 0, 1, 10), received: none })
-  }
+  for id in ["a", "b"] { bank.amend(amendment_of(id, 0, 1)) }
 
   expect bank.statement(day(0)) fails :undated_amendments(["a", "b"])
 
@@ -96,9 +88,6 @@ test "a statement is refused only once a figure that counts on its date is too l
   expect bank.statement(day(19)).balance == figures_of(0, 1 - most)
   expect bank.statement(day(20)) fails :figures_too_large(_)
 }
-
-// Late interest of 0.1% a day.
-const late_rate: AnnualRate = 0.36
 
 test "late interest runs both ways from a period's last day, and isn't compounded" {
   var bank = account_holding([900], late_rate)
@@ -137,18 +126,6 @@ test "the largest correction at the highest rate, for the longest time, is refus
   })
 
   expect bank.statement(Date { year: 9999, month: 12, day: 31 }) fails :figures_too_large(_)
-}
-
-fn settlement_of(on_day: Int, net_to_bank: Money) -> Settlement {
-  Settlement { date: day(on_day), net_to_bank }
-}
-
-// A penalty of 1.00 is revealed on day 19, and paid that day with 10 days' late interest.
-fn settled_account() -> Account {
-  var bank = account_holding([1_000], late_rate)
-  bank.amend(amendment_of("a", 0, 11_000, 19))
-  bank.settle_on(settlement_of(19, -1.01))
-  bank
 }
 
 test "a settlement follows its day's amendments, clears the balance and stops late interest" {
@@ -209,7 +186,7 @@ test "nothing can be added that a recorded settlement should have paid for" {
 
 test "undated calls still work after a dated settlement, but there can't be another" {
   var bank = settled_account()
-  bank.amend(Amendment { ..amendment_of("b", 0, 12_000, 0), received: none })
+  bank.amend(amendment_of("b", 0, 12_000))
   expect bank.reassess()[0].penalty_correction() == 1
   expect bank.settle_on(settlement_of(99, 0)) fails :undated_amendments(["b"])
 
