@@ -1,7 +1,5 @@
 import tasks
-
-const island: Str = embed "../examples/island.json"
-const settled: Str = embed "../examples/settled.json"
+import ./tests/cases { Terms, case_of, island, usual_terms, weeks }
 
 fn Case.nets(self) -> List<Text> {
   @reports().map((name, report) => "{name} {report.totals.net_to_bank}")
@@ -63,13 +61,14 @@ type RateUnits = Int where -100_000_000 <= it <= 400_000_000
 
 test "each annual rate is accepted just from 0 to 1, or else is named" (drawn: RateUnits) {
   rate = reserves.Rate.units(each(Int(drawn), 0, 100_000_000, 100_000_001))
-  field = each("penalty_scale", "required_interest", "excess_interest", "late_interest")
-  parsed = json.parse(settled)
-  was = parsed.at("policy").item(0).at("terms").at(field).json()
-  now = if field == "penalty_scale" { "[{rate}]" } else { "{rate}" }
-  regimes = parsed.at("policy").json().replace("\"{field}\":{was}", "\"{field}\":{now}")
+  (terms, field) = each(
+    (Terms { ..usual_terms, penalty_scale: [rate] }, "penalty_scale"),
+    (Terms { ..usual_terms, required_interest: rate }, "required_interest"),
+    (Terms { ..usual_terms, excess_interest: rate }, "excess_interest"),
+    (Terms { ..usual_terms, late_interest: rate }, "late_interest"),
+  )
   reason = {
-    _ = Case.read("\{\"policy\":{regimes},\"banks\":[]}")
+    _ = Case.read(case_of([], [weeks("2026-01-05", 4, terms)]))
     ""
   } catch e {
     "{e}"

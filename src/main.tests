@@ -1,13 +1,48 @@
 // These tests run the real main on a simulated machine.
 import json
 import server/scenarios { CommandResult, run_command, start_command }
-import ./reserves/samples { span }
+import ./reserves/reserves { Money }
+import ./tests/cases {
+  Amendment, Bank, Terms, amendment, case_of, december_and_january, filing, h_1, h_1_settlement,
+  h_2, harbour, harbour_fined_as_a_repeat, island, settled, settlement, short_week, usual_terms,
+  weeks,
+}
 
-const island: Str = embed "../examples/island.json"
 const island_report: Str = embed "../examples/island.txt"
+const settled_statement: Str = embed "../examples/settled.txt"
 
 fn with_tool(scene: fn()) {
   scenarios.run(main, autostart: false, files: [("case", island)], scene)
+}
+
+fn expect_output(arguments: Str, case: Str, stdout: Str, warnings: [Text] = []) {
+  stderr = warnings.map(warning => "reserves: warning: {warning}\n").join("")
+  expect run_command(arguments, input: case) == CommandResult { stdout, stderr }
+}
+
+fn refusal(message: Str) -> CommandResult {
+  CommandResult { exit_code: 1, stderr: "reserves: {message}\n" }
+}
+
+fn might_be_covered(bank: Str, start: Str) -> Text {
+  "{bank}: breach {start} might be covered by a surplus from before the first filing"
+}
+
+fn doesnt_count(bank: Str, start: Str) -> Text {
+  "{bank}: recorded breach {start} doesn't count, since its period is compliant"
+}
+
+fn without_spaces(text: Str) -> Text { text.replace(" ", "").replace("\n", "") }
+
+// Harbour Bank with a breach on record, H-1 and H-2, and a settlement between them.
+fn recorded_and_settled(net: Money, recorded: [Text] = ["2025-12-29"]) -> Text {
+  bank = Bank {
+    ..harbour_fined_as_a_repeat(recorded),
+    amendments: [h_1, h_2],
+    settlements: [settlement("2026-03-03", net)],
+  }
+
+  case_of([bank], [december_and_january])
 }
 
 test "the example gives its report, from a file or from standard input" with scenarios {
@@ -42,10 +77,10 @@ test "JSON has both findings, and traces each carried surplus" with scenarios {
   with_tool(() => {
     output = run_command("case --json").stdout
     report = json.parse(output)
-    harbour = report.at("banks").item(0)
-    expect harbour.at("name").text() == "Harbour Bank"
-    expect without_spaces(harbour.at("periods").item(2).json()) == without_spaces(expected)
-    expect without_spaces(harbour.at("totals").json())
+    bank = report.at("banks").item(0)
+    expect bank.at("name").text() == "Harbour Bank"
+    expect without_spaces(bank.at("periods").item(2).json()) == without_spaces(expected)
+    expect without_spaces(bank.at("totals").json())
       == `{"interest_correction":2.10,"penalty_correction":4.90,"net_to_bank":-2.80}`
   })
 }
@@ -59,9 +94,9 @@ test "reports round an average, and JSON names each of several sources" with sce
       .has("2026-01-12    100,000.00  100,000.01         0.00          0.04        0.00  compliant")
 
     report = json.parse(run_command("--json", input: case).stdout)
-    harbour = report.at("banks").item(0).at("periods")
-    expect harbour.item(1).at("revised").at("average_held").json() == "100000.01"
-    expect without_spaces(harbour.item(2).at("revised").at("carried_in").json())
+    periods = report.at("banks").item(0).at("periods")
+    expect periods.item(1).at("revised").at("average_held").json() == "100000.01"
+    expect without_spaces(periods.item(2).at("revised").at("carried_in").json())
       == `[{"period":"2026-01-05","amount":7000.00},{"period":"2026-01-12","amount":0.04}]`
   })
 }
@@ -75,18 +110,12 @@ test "JSON dates a surplus rightly for a bank that starts late in the calendar" 
   })
 }
 
-fn without_spaces(text: Str) -> Text { text.replace(" ", "").replace("\n", "") }
-
 test "a case may have no banks, and a bank no filings" with scenarios {
   with_tool(() => {
     expect run_command("", input: `{"policy":[],"banks":[]}`).exit_code == 0
     empty_bank = `{"policy":[],"banks":[{"name":"New\u001b[2J","filings":[]}]}`
     expect run_command("", input: empty_bank).stdout.starts_with("New\u{fffd}[2J\n")
   })
-}
-
-fn refusal(message: Str) -> CommandResult {
-  CommandResult { exit_code: 1, stderr: "reserves: {message}\n" }
 }
 
 test "a mistake is named, and no report is printed" with scenarios {
@@ -159,31 +188,8 @@ test "a reader that goes away ends the tool with 141" with scenarios {
   })
 }
 
-const settled: Str = embed "../examples/settled.json"
-const settled_statement: Str = embed "../examples/settled.txt"
-
-// The example's policy and filings, with these amendments and settlements in place of its own.
-fn harbour(amendments: [Text], settlements: [Text] = []) -> Text {
-  (filings, _) = settled.cut_text(`"amendments"`)
-  lists = `"amendments":[` + amendments.join(",") + `],"settlements":[` + settlements.join(",")
-  filings + lists + `]}]}`
-}
-
-// Amends the first period.
-fn amendment(id: Str, received: Str, demand: Int) -> Text {
-  fields = "\"id\":\"{id}\",\"period\":\"2026-01-05\",\"received\":\"{received}\""
-  "\{{fields},\"deposits\":\{\"demand\":{demand}}}"
-}
-
-fn settlement(date: Str, net: Str) -> Text { "\{\"date\":\"{date}\",\"net_to_bank\":{net}}" }
-
-fn expect_output(arguments: Str, case: Str, stdout: Str, warnings: [Text] = []) {
-  stderr = warnings.map(warning => "reserves: warning: {warning}\n").join("")
-  expect run_command(arguments, input: case) == CommandResult { stdout, stderr }
-}
-
 test "a statement shows what an amendment cost, and late interest" with scenarios {
-  case = harbour([amendment("H-1", "2026-02-09", 1_030_000_000)])
+  case = case_of([Bank { ..harbour, amendments: [h_1] }])
   expected = """
     Harbour Bank, statement on 2026-03-03
 
@@ -204,8 +210,7 @@ test "the settled example gives its statement" with scenarios {
 }
 
 test "an undone amendment loses its line, and its settlement stays" with scenarios {
-  case =
-    harbour([amendment("H-1", "2026-02-09", 1_030_000_000)], [settlement("2026-03-03", "-2804.97")])
+  case = case_of([Bank { ..harbour, amendments: [h_1], settlements: [h_1_settlement] }])
   expected = """
     Harbour Bank, statement on 2026-04-12
 
@@ -222,10 +227,13 @@ test "an undone amendment loses its line, and its settlement stays" with scenari
 }
 
 test "a statement in JSON leaves out all that doesn't count on its date" with scenarios {
-  case = harbour(
-    [amendment("H-1", "2026-02-01", 1_030_000_000), amendment("H-2", "2026-04-02", 1_010_000_000)],
-    [settlement("2026-02-01", "703.43"), settlement("2026-04-12", "-1.96")],
-  )
+  case = case_of([
+    Bank {
+      ..harbour,
+      amendments: [Amendment { ..h_1, received: "2026-02-01" }, h_2],
+      settlements: [settlement("2026-02-01", 703.43), settlement("2026-04-12", -1.96)],
+    },
+  ])
   expected = """
     \{
       "date": "2026-02-01",
@@ -285,8 +293,13 @@ test "a statement in JSON leaves out all that doesn't count on its date" with sc
 }
 
 test "the report adds what was settled to the paid figures, without late interest" with scenarios {
-  case =
-    harbour([amendment("H-1", "2026-02-01", 1_030_000_000)], [settlement("2026-02-01", "703.43")])
+  case = case_of([
+    Bank {
+      ..harbour,
+      amendments: [Amendment { ..h_1, received: "2026-02-01" }],
+      settlements: [settlement("2026-02-01", 703.43)],
+    },
+  ])
   expected = """
     Harbour Bank
 
@@ -313,33 +326,34 @@ test "the report adds what was settled to the paid figures, without late interes
   with_tool(() => expect_output("", case, expected))
 }
 
-const three_regimes = """
-  \{"policy":[
-    \{"terms":\{COMMON,"required_interest":0.0365,"days_in_year":365,"late_interest":0.0365},
-      "periods":[\{"start":"2026-01-05","end":"2026-01-11"}]},
-    \{"terms":\{COMMON,"required_interest":0.036,"days_in_year":360,"late_interest":0.072},
-      "periods":[\{"start":"2026-01-12","end":"2026-01-18"}]},
-    \{"terms":\{COMMON,"required_interest":0.0365,"days_in_year":365},
-      "periods":[\{"start":"2026-01-19","end":"2026-01-25"}]}],
-  "banks":[
-    \{"name":"Reef Savings","filings":[
-      \{"period":"2026-01-05","deposits":\{"demand":1000000},"paid":\{"interest":80},
-        "holdings":[100000,100000,100000,100000,100000,100000,100000]},
-      \{"period":"2026-01-12","deposits":\{"demand":1000000},"paid":\{"interest":107.50},
-        "holdings":[100000,100000,100000,100000,100000,100000,100000]},
-      \{"period":"2026-01-19","deposits":\{"demand":1000000},"paid":\{"interest":63},
-        "holdings":[90000,90000,90000,90000,90000,90000,90000]}]},
-    \{"name":"Lagoon Trust","filings":[
-      \{"period":"2026-01-05","deposits":\{"demand":1000000},"paid":\{"interest":60},
-        "holdings":[100000,100000,100000,100000,100000,100000,100000]}]}]}
-  """
-
 test "each bank has a statement, and each period its own late interest" with scenarios {
-  common = """
-    "ratios":\{"demand":0.10},"carry_limit":0.05,"carry_periods":2,
-    "penalty_scale":[0.0365,0.073,0.146],"lookback_periods":4,"excess_interest":0
-    """
-  case = three_regimes.replace("COMMON", common)
+  short_year = Terms {
+    ..usual_terms,
+    required_interest: 0.036,
+    days_in_year: 360,
+    late_interest: 0.072,
+  }
+
+  policy = [
+    weeks("2026-01-05", 1),
+    weeks("2026-01-12", 1, short_year),
+    weeks("2026-01-19", 1, Terms { ..usual_terms, late_interest: none }),
+  ]
+  reef = Bank {
+    name: "Reef Savings",
+    filings: [
+      filing("2026-01-05", demand: 1_000_000, held: 100_000, interest: 80),
+      filing("2026-01-12", demand: 1_000_000, held: 100_000, interest: 107.50),
+      filing("2026-01-19", demand: 1_000_000, held: 90_000, interest: 63),
+    ],
+  }
+
+  lagoon = Bank {
+    name: "Lagoon Trust",
+    filings: [filing("2026-01-05", demand: 1_000_000, held: 100_000, interest: 60)],
+  }
+
+  case = case_of([reef, lagoon], policy)
   expected = """
     Reef Savings, statement on 2026-02-05
 
@@ -365,36 +379,35 @@ test "each bank has a statement, and each period its own late interest" with sce
 }
 
 test "a wrong settlement, or a date that breaks a rule, is refused" with scenarios {
-  first = amendment("H-1", "2026-02-09", 1_010_000_000)
-  undated = first.replace(`,"received":"2026-02-09"`, "")
-  paid = settlement("2026-03-03", "703.57")
-  late = settlement("2026-03-05", "-2804.97")
-  (case, message) = each(
+  first = amendment("H-1", demand: 1_010_000_000, received: "2026-02-09")
+  paid = settlement("2026-03-03", 703.57)
+  (bank, message) = each(
     (
-      harbour([first], [settlement("2026-03-03", "700.00")]),
+      Bank { ..harbour, amendments: [first], settlements: [settlement("2026-03-03", 700)] },
       "the settlement on 2026-03-03 paid 700.00, but the balance on that date is 703.57",
     ),
     (
-      harbour([amendment("H-1", "2026-02-09", 1_030_000_000)], [late]),
+      Bank { ..harbour, amendments: [h_1], settlements: [settlement("2026-03-05", -2_804.97)] },
       "the settlement on 2026-03-05 paid -2804.97, but the balance on that date is -2805.53",
     ),
     (
-      harbour([first], [paid, settlement("2026-03-03", "0")]),
+      Bank { ..harbour, amendments: [first], settlements: [paid, settlement("2026-03-03", 0)] },
       "the settlement on 2026-03-03 has to be later than the one before it, on 2026-03-03",
     ),
     (
-      harbour([amendment("H-1", "2026-01-11", 1)]),
+      Bank { ..harbour, amendments: [amendment("H-1", demand: 1, received: "2026-01-11")] },
       `amendment "H-1" has to be received after its period's last day, 2026-01-11`,
     ),
     (
-      harbour([first, amendment("H-2", "2026-02-08", 1)]),
+      Bank { ..harbour, amendments: [first, amendment("H-2", demand: 1, received: "2026-02-08")] },
       `amendment "H-2" can't be received before 2026-02-09, the date of an earlier one`,
     ),
     (
-      harbour([undated], [paid]),
+      Bank { ..harbour, amendments: [Amendment { ..first, received: none }], settlements: [paid] },
       `a statement or a dated settlement needs a received date for amendment "H-1"`,
     ),
   )
+  case = case_of([bank])
   with_tool(() => {
     arguments = each("", "--undo H-1", "--statement 2026-01-01")
     expect run_command(arguments, input: case) == refusal("Harbour Bank: {message}")
@@ -402,7 +415,7 @@ test "a wrong settlement, or a date that breaks a rule, is refused" with scenari
 }
 
 test "a statement is refused for an undated amendment, unless it's undone" with scenarios {
-  case = harbour([amendment("H-1", "", 1_030_000_000).replace(`,"received":""`, "")])
+  case = case_of([Bank { ..harbour, amendments: [Amendment { ..h_1, received: none }] }])
   with_tool(() => {
     expect run_command("--statement 2026-03-03", input: case) == refusal(
       `Harbour Bank: a statement or a dated settlement needs a received date for amendment "H-1"`
@@ -413,7 +426,9 @@ test "a statement is refused for an undated amendment, unless it's undone" with 
 }
 
 test "a statement with a figure that's too large is refused" with scenarios {
-  case = harbour([]).replace("67900", "92233720368547758.07")
+  var bank = copy harbour
+  bank.filings[2].paid.interest = Money.units(Int.max_value())
+  case = case_of([bank])
   with_tool(() => {
     expect run_command("--statement 2026-03-03", input: case)
       == refusal("Harbour Bank: the figures on 2026-03-03 are too large to count in cents")
@@ -428,48 +443,8 @@ test "a bad statement date ends the tool with 2" with scenarios {
   })
 }
 
-// Weeks are counted from the one that starts on 2025-12-08.
-fn regime(first_week: Int, weeks: Int, lookback: Int) -> Text {
-  terms = without_spaces(json.parse(settled).at("policy").item(0).at("terms").json())
-    .replace(`"lookback_periods":4`, "\"lookback_periods\":{lookback}")
-  periods = List.filled_by(weeks, at => {
-    week = span(7 * (first_week + at) - 24, 7)
-    "\{\"start\":\"{week.start}\",\"end\":\"{week.end}\"}"
-  })
-
-  "\{\"terms\":{terms},\"periods\":[{periods.join(",")}]}"
-}
-
-fn case_of(regimes: [Text], banks: [Text]) -> Text {
-  "\{\"policy\":[{regimes.join(",")}],\"banks\":[{banks.join(",")}]}"
-}
-
-// Harbour Bank with recorded breaches, four more weeks before its first, and its last penalty.
-fn listing(recorded: Str, penalty: Int, amendments: [Text] = [], settlements: [Text] = []) -> Text {
-  bank = json.parse(harbour(amendments, settlements))
-    .at("banks")
-    .item(0)
-    .json()
-    .replace("3500", "{penalty}")
-    .replace(`"filings"`, "\"recorded_breaches\":[{recorded}],\"filings\"")
-  case_of([regime(0, 8, lookback: 4)], [bank])
-}
-
-// A bank that's 14,000 money-days short in each of these periods, and paid these penalties.
-fn short_bank(name: Str, recorded: Str, penalties: [(Text, Text)]) -> Text {
-  filings = penalties.map(((period, penalty)) => {
-    """
-      \{"period":"{period}","deposits":\{"demand":500000},
-      "holdings":[48000,48000,48000,48000,48000,48000,48000],
-      "paid":\{"interest":33.60,"penalty":{penalty}}}
-      """
-  })
-
-  "\{\"name\":\"{name}\",\"recorded_breaches\":[{recorded}],\"filings\":[{filings.join(",")}]}"
-}
-
 test "a recorded breach makes a repeat offense, and gets no row" with scenarios {
-  case = listing(`"2025-12-29"`, 7000)
+  case = case_of([harbour_fined_as_a_repeat(["2025-12-29"])], [december_and_january])
   expected = """
     Harbour Bank
 
@@ -494,7 +469,8 @@ test "a recorded breach makes a repeat offense, and gets no row" with scenarios 
 }
 
 test "a recorded breach counts only where the lookback reaches it" with scenarios {
-  case = listing(`"2025-12-22"`, 3500, [amendment("H-1", "2026-02-09", 1_030_000_000)])
+  bank = Bank { ..harbour, recorded_breaches: ["2025-12-22"], amendments: [h_1] }
+  case = case_of([bank], [december_and_january])
   expected = """
     Harbour Bank
 
@@ -521,13 +497,14 @@ test "a recorded breach counts only where the lookback reaches it" with scenario
   with_tool(() => expect_output("", case, expected))
 }
 
-fn might_be_covered(bank: Str, start: Str) -> Text {
-  "{bank}: breach {start} might be covered by a surplus from before the first filing"
-}
-
 test "a period that's listed twice, or also in breach on its filing, counts once" with scenarios {
-  recorded = `"2026-01-19","2026-01-12","2026-01-12"`
-  reef = short_bank("Reef Savings", recorded, [("2026-01-19", "2.80"), ("2026-01-26", "5.60")])
+  reef = Bank {
+    name: "Reef Savings",
+    recorded_breaches: ["2026-01-19", "2026-01-12", "2026-01-12"],
+    filings: [short_week("2026-01-19", penalty: 2.80), short_week("2026-01-26", penalty: 5.60)],
+  }
+
+  case = case_of([reef], [december_and_january])
   expected = """
     Reef Savings
 
@@ -544,21 +521,23 @@ test "a period that's listed twice, or also in breach on its filing, counts once
     * In money-days: a balance times the days that it was held.
 
     """
-  case = case_of([regime(0, 8, lookback: 4)], [reef])
   warning = might_be_covered("Reef Savings", "2026-01-19")
   with_tool(() => expect_output("", case, expected, [warning]))
 }
 
 test "recorded breaches count across regimes, and not for another bank" with scenarios {
-  case = case_of(
-    [regime(0, 4, lookback: 0), regime(4, 4, lookback: 3)],
-    [
-      short_bank("Reef Savings", `"2026-01-26","2025-12-08","2025-12-15"`, [
-        ("2026-01-05", "2.80"),
-      ]),
-      short_bank("Lagoon Trust", "", [("2026-01-05", "1.40")]),
-    ],
-  )
+  policy = [
+    weeks("2025-12-08", 4, Terms { ..usual_terms, lookback_periods: 0 }),
+    weeks("2026-01-05", 4, Terms { ..usual_terms, lookback_periods: 3 }),
+  ]
+  reef = Bank {
+    name: "Reef Savings",
+    recorded_breaches: ["2026-01-26", "2025-12-08", "2025-12-15"],
+    filings: [short_week("2026-01-05", penalty: 2.80)],
+  }
+
+  lagoon = Bank { name: "Lagoon Trust", filings: [short_week("2026-01-05", penalty: 1.40)] }
+  case = case_of([reef, lagoon], policy)
   expected = """
     Reef Savings
 
@@ -587,19 +566,10 @@ test "recorded breaches count across regimes, and not for another bank" with sce
   with_tool(() => expect_output("", case, expected, warnings))
 }
 
-fn listed_and_settled(net: Str, recorded: Str = `"2025-12-29"`) -> Text {
-  amendments = [
-    amendment("H-1", "2026-02-09", 1_030_000_000),
-    amendment("H-2", "2026-04-02", 1_010_000_000),
-  ]
-  listing(recorded, 7000, amendments, [settlement("2026-03-03", net)])
-}
-
 test "a statement follows recorded breaches, and a listed one can still be cleared" with scenarios {
-  // H-1 reveals the breach of 2026-01-19, and H-2 clears it.
   is_listed = each(false, true)
-  recorded = if is_listed { `"2025-12-29","2026-01-19"` } else { `"2025-12-29"` }
-  case = listed_and_settled("-7720.65", recorded)
+  recorded: List<Text> = if is_listed { ["2025-12-29", "2026-01-19"] } else { ["2025-12-29"] }
+  case = recorded_and_settled(-7_720.65, recorded)
   expected = """
     Harbour Bank, statement on 2026-04-12
 
@@ -614,12 +584,12 @@ test "a statement follows recorded breaches, and a listed one can still be clear
     The bank is owed 8,457.82.
 
     """
-  warnings: List<Text> = if is_listed { [uncounted] } else { [] }
+  warnings: List<Text> = if is_listed { [doesnt_count("Harbour Bank", "2026-01-19")] } else { [] }
   with_tool(() => expect_output("--statement 2026-04-12", case, expected, warnings))
 }
 
 test "recorded breaches still count after an undo" with scenarios {
-  case = listed_and_settled("-7720.65")
+  case = recorded_and_settled(-7_720.65)
   expected = """
     Harbour Bank, statement on 2026-04-12
 
@@ -638,33 +608,23 @@ test "recorded breaches still count after an undo" with scenarios {
 
 test "a settlement that leaves out recorded breaches is refused" with scenarios {
   with_tool(() => {
-    expect run_command("", input: listed_and_settled("-2804.97")) == refusal(
+    expect run_command("", input: recorded_and_settled(-2_804.97)) == refusal(
       "Harbour Bank: the settlement on 2026-03-03 paid -2804.97, but the balance on that date is -7720.65"
     )
   })
 }
 
 test "a recorded breach that starts no period is refused, even with no filings" with scenarios {
-  recorded = `"2025-12-29","2025-12-23"`
-  case = each(
-    listing(recorded, 7000),
-    case_of([regime(0, 8, 4)], [short_bank("Harbour Bank", recorded, [])]),
-  )
+  bank = harbour_fined_as_a_repeat(["2025-12-29", "2025-12-23"])
+  case = case_of([each(bank, Bank { ..bank, filings: [] })], [december_and_january])
   with_tool(() => {
     expect run_command("", input: case)
       == refusal("Harbour Bank: no period starts on 2025-12-23, the date of a recorded breach")
   })
 }
 
-// Keeps only these of the first bank's filings.
-fn with_filings(case: Str, kept: [Int]) -> Text {
-  parsed = json.parse(case)
-  filings = parsed.at("banks").item(0).at("filings")
-  parsed.json().replace(filings.json(), "[{kept.map(at => "{filings.item(at).json()}").join(",")}]")
-}
-
 test "a statement warns of a period that has ended and isn't filed" with scenarios {
-  case = with_filings(harbour([amendment("H-1", "2026-02-09", 1_030_000_000)]), [0, 1, 2])
+  case = case_of([Bank { ..harbour, filings: harbour.filings[..3], amendments: [h_1] }])
   expected = """
     Harbour Bank, statement on 2026-04-12
 
@@ -683,7 +643,7 @@ test "a statement warns of a period that has ended and isn't filed" with scenari
 
 test "a warning is one whole line, whatever the bank's name" with scenarios {
   long = "x".repeat(2_000)
-  case = case_of([regime(0, 1, 4)], [short_bank("A\\n{long}", "", [])])
+  case = case_of([Bank { name: "A\n{long}" }], [weeks("2025-12-08", 1)])
   with_tool(() => {
     expect run_command("--statement 2026-01-01", input: case).stderr
       == "reserves: warning: A\\x0a{long}: period 2025-12-08 has ended and isn't filed\n"
@@ -691,6 +651,7 @@ test "a warning is one whole line, whatever the bank's name" with scenarios {
 }
 
 test "a breach that an unfiled period's surplus might cover is warned of" with scenarios {
+  case = case_of([Bank { ..harbour, filings: harbour.filings[1..] }])
   expected = """
     Harbour Bank
 
@@ -710,16 +671,11 @@ test "a breach that an unfiled period's surplus might cover is warned of" with s
 
     """
   warning = might_be_covered("Harbour Bank", "2026-01-19")
-  with_tool(() => expect_output("", with_filings(harbour([]), [1, 2, 3]), expected, [warning]))
+  with_tool(() => expect_output("", case, expected, [warning]))
 }
 
-const uncounted =
-  "Harbour Bank: recorded breach 2026-01-19 doesn't count, since its period is compliant"
-
 test "a recorded breach whose period is compliant is warned of" with scenarios {
-  case = harbour([])
-    .replace("3500", "7000")
-    .replace(`"filings"`, `"recorded_breaches":["2026-01-19"],"filings"`)
+  case = case_of([harbour_fined_as_a_repeat(["2026-01-19"])])
   expected = """
     Harbour Bank
 
@@ -740,15 +696,18 @@ test "a recorded breach whose period is compliant is warned of" with scenarios {
     * In money-days: a balance times the days that it was held.
 
     """
-  with_tool(() => expect_output("", case, expected, [uncounted]))
+  with_tool(() => expect_output("", case, expected, [doesnt_count("Harbour Bank", "2026-01-19")]))
 }
 
 test "a recorded breach that an undo takes away is warned of once, beside JSON" with scenarios {
-  recorded = `"recorded_breaches":["2026-01-26","2026-01-19","2026-01-19"]`
-  case = harbour(
-    [amendment("H-1", "2026-02-09", 1_030_000_000)],
-    [settlement("2026-03-03", "-2804.97")],
-  ).replace(`"filings"`, recorded + `,"filings"`)
+  case = case_of([
+    Bank {
+      ..harbour,
+      recorded_breaches: ["2026-01-26", "2026-01-19", "2026-01-19"],
+      amendments: [h_1],
+      settlements: [h_1_settlement],
+    },
+  ])
   expected = """
     \{"date":"2026-04-12","banks":[\{"name":"Harbour Bank","lines":[
     \{"kind":"as_filed","penalty":0.00,"interest":0.00,"late_interest":0.00,"net_to_bank":0.00},
@@ -761,26 +720,31 @@ test "a recorded breach that an undo takes away is warned of once, beside JSON" 
   with_tool(() => {
     result = run_command("--statement 2026-04-12 --undo H-1 --json", input: case)
     expect result.exit_code == 0 and without_spaces(result.stdout) == without_spaces(expected)
-    expect result.stderr == "reserves: warning: {uncounted}\n"
+    expect result.stderr == "reserves: warning: {doesnt_count("Harbour Bank", "2026-01-19")}\n"
   })
 }
 
 test "an annual rate above 1 is refused, and its field is named" with scenarios {
-  (good, bad, field) = each(
-    (`"required_interest": 0.0365`, `"required_interest": 3.65`, "required_interest"),
-    ("0.146", "1.00000001", "penalty_scale[2]"),
+  (terms, field) = each(
+    (Terms { ..usual_terms, required_interest: 3.65 }, "required_interest"),
+    (Terms { ..usual_terms, penalty_scale: [0.0365, 0.073, 1.00000001] }, "penalty_scale[2]"),
   )
   with_tool(() => {
-    expect run_command("", input: harbour([]).replace(good, bad))
+    expect run_command("", input: case_of([harbour], [weeks("2026-01-05", 4, terms)]))
       == refusal("\"policy[0].terms.{field}\": must be from 0 to 1, as in 0.05 for 5%")
   })
 }
 
 test "every annual rate may be exactly 1" with scenarios {
-  case = harbour([amendment("H-1", "2026-02-09", 1_030_000_000)])
-    .replace("0.0365, 0.073, 0.146", "1")
-    .replace("0.0365", "1")
-    .replace(`"excess_interest": 0`, `"excess_interest": 1`)
+  terms = Terms {
+    ..usual_terms,
+    penalty_scale: [1],
+    required_interest: 1,
+    excess_interest: 1,
+    late_interest: 1,
+  }
+
+  case = case_of([Bank { ..harbour, amendments: [h_1] }], [weeks("2026-01-05", 4, terms)])
   expected = """
     Harbour Bank, statement on 2026-04-12
 
