@@ -33,11 +33,12 @@ test "a wrong option ends the tool with 2" with scenarios {
   })
 }
 
-test "a bad statement date ends the tool with 2" with scenarios {
+test "a bad statement date is named, and ends the tool with 2" with scenarios {
   with_tool(() => {
     result =
       run_command("--statement {each("2026-02-30", "2026-3-3", "today", "")}", input: settled)
     expect result.exit_code == 2 and result.stdout == ""
+    expect result.stderr.contains("--statement")
   })
 }
 

@@ -3,7 +3,8 @@ import server/scenarios { CommandResult, run_command }
 import ../main { refusal, with_tool }
 import ../reserves/reserves { Money }
 import ./cases {
-  Amendment, Bank, Terms, amendment, case_of, h_1, harbour, island, settlement, usual_terms, weeks,
+  Amendment, Bank, Terms, amendment, case_of, h_1, harbour, island, settled, settlement,
+  usual_terms, weeks,
 }
 
 test "a mistake is named, and no report is printed" with scenarios {
@@ -126,5 +127,11 @@ test "a statement with a figure that's too large is refused" with scenarios {
   with_tool(() => {
     expect run_command("--statement 2026-03-03", input: case)
       == refusal("Harbour Bank: the figures on 2026-03-03 are too large to count in cents")
+  })
+}
+
+test "an unknown amendment can't be undone in a case that's been settled" with scenarios {
+  with_tool(() => {
+    expect run_command("--undo H-3", input: settled) == refusal(`there's no amendment "H-3"`)
   })
 }

@@ -2,8 +2,8 @@
 import server/scenarios
 import ../main { expect_output, with_tool }
 import ./cases {
-  Amendment, Bank, Terms, case_of, filing, h_1, h_1_settlement, h_2, harbour, settled, settlement,
-  usual_terms, weeks,
+  Amendment, Bank, Terms, amendment, case_of, filing, h_1, h_1_settlement, h_2, harbour, settled,
+  settlement, usual_terms, weeks,
 }
 
 const settled_statement: Str = embed "../../examples/settled.txt"
@@ -187,4 +187,30 @@ test "a statement in JSON leaves out all that doesn't count on its date" with sc
 
     """
   with_tool(() => expect_output("--statement 2026-02-01 --json", case, expected))
+}
+
+test "a settled amendment is withdrawn by another, and its refund is settled" with scenarios {
+  withdrawal = amendment("H-1 withdrawn", demand: 1_000_000_000, received: "2026-04-12")
+  bank = Bank {
+    ..harbour,
+    amendments: [h_1, withdrawal],
+    settlements: [h_1_settlement, settlement("2026-04-12", 2_816.17)],
+  }
+
+  expected = """
+    Harbour Bank, statement on 2026-05-01
+
+    Date        Entry                      Penalty   Interest  Late interest        Net  Breaches
+                as filed                      0.00       0.00           0.00       0.00
+    2026-02-09  amendment H-1            -4,900.00   2,100.00           0.00  -2,800.00  new 2026-01-19
+    2026-03-03  settlement                4,900.00  -2,100.00           4.97   2,804.97
+    2026-04-12  amendment H-1 withdrawn   4,900.00  -2,100.00           0.00   2,800.00  cleared 2026-01-19
+    2026-04-12  settlement               -4,900.00   2,100.00         -16.17  -2,816.17
+    2026-05-01  late interest                 0.00       0.00          11.20      11.20
+    2026-05-01  balance                       0.00       0.00           0.00       0.00
+
+    Nothing is owed on balance.
+
+    """
+  with_tool(() => expect_output("--statement 2026-05-01", case_of([bank]), expected))
 }

@@ -1,7 +1,9 @@
 // What the command warns of on standard error.
 import server/scenarios { run_command }
 import ../main { doesnt_count, expect_output, might_be_covered, with_tool, without_spaces }
-import ./cases { Bank, case_of, h_1, h_1_settlement, harbour, harbour_fined_as_a_repeat, weeks }
+import ./cases {
+  Bank, case_of, filing, h_1, h_1_settlement, harbour, harbour_fined_as_a_repeat, weeks,
+}
 
 test "a statement warns of a period that has ended and isn't filed" with scenarios {
   case = case_of([Bank { ..harbour, filings: harbour.filings[..3], amendments: [h_1] }])
@@ -102,4 +104,33 @@ test "a warning is one whole line, whatever the bank's name" with scenarios {
     expect run_command("--statement 2026-01-01", input: case).stderr
       == "reserves: warning: A\\x0a{long}: period 2025-12-08 has ended and isn't filed\n"
   })
+}
+
+test "a statement can have all three warnings, in their order" with scenarios {
+  bank = Bank {
+    name: "Lagoon Trust",
+    filings: [
+      filing("2026-01-12", demand: 1_000_000, held: 100_000, interest: 70, penalty: 0),
+      filing("2026-01-19", demand: 1_000_000, held: 98_000, interest: 68.60, penalty: 2.80),
+    ],
+    recorded_breaches: ["2026-01-12"],
+  }
+
+  expected = """
+    Lagoon Trust, statement on 2026-02-02
+
+    Date        Entry          Penalty  Interest  Late interest   Net  Breaches
+                as filed          1.40      0.00           0.00  1.40
+    2026-02-02  late interest     0.00      0.00           0.00  0.00
+    2026-02-02  balance           1.40      0.00           0.00  1.40
+
+    The bank is owed 1.40.
+
+    """
+  warnings = [
+    "Lagoon Trust: period 2026-01-26 has ended and isn't filed",
+    might_be_covered("Lagoon Trust", "2026-01-19"),
+    doesnt_count("Lagoon Trust", "2026-01-12"),
+  ]
+  with_tool(() => expect_output("--statement 2026-02-02", case_of([bank]), expected, warnings))
 }
