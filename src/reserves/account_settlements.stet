@@ -78,6 +78,7 @@ fn pay_corrections(edit paid_to_date: List<Paid>, findings: [Finding]) -> List<R
 
   var items = List<ReceiptItem>()
   for at, finding in findings {
+    // The periods so far are paid up, and the rest are as they were.
     invariant pays_up(items, old paid_to_date, paid_to_date, findings[..at])
 
     cents = net_cents(finding, paid_to_date[at])
