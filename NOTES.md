@@ -51,7 +51,7 @@
 - In the library, a missing filing is looked for in the policy that's given to `statement_warnings`.
 
 ### What's refused
-- A negative balance or rate is refused, and so are two amendments with the same id in a case file.
+- A negative balance or rate is refused, and so is an amendment id that two banks in a case share.
 - An undated amendment rules out its bank's statements and their warnings, even for a date before
   its period. Undoing it allows a statement, but not a case file's settlements. In the library, an
   undated settlement rules out a statement's warnings too.

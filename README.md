@@ -1,99 +1,189 @@
 # Amended Reserve Reports
 
-A library, with a small command, that reassesses banks' past reserve compliance after they amend
-their deposit reports. It recalculates the requirement, follows a lost or gained surplus into later
-periods, and returns revised findings, penalties and corrections to the interest already paid. A
-dated statement of account says which amendment cost what, with settlements and late interest.
+A central bank requires banks to hold a share of their deposits in reserve. When a bank amends an
+old deposit report, its requirement changes, and so may the surplus that it carried into later
+periods. This library and its command work out which periods are now in breach, how the penalties
+and the interest on reserves change, and who owes whom.
 
-## The command
-Build it with `stet release -o out/reserves`. Then:
+## Reassessing a bank
+Write the policy and the bank's records in a case file. In this one,
+[examples/lagoon.json](examples/lagoon.json), Lagoon Trust filed two weeks, and later raised the
+first week's deposits by 30,000.
 
-    out/reserves examples/island.json              # prints examples/island.txt, and a warning
-    out/reserves examples/island.json --undo H-1   # as if that amendment had never been made
-    out/reserves examples/island.json --json       # also says where each carried surplus came from
-    out/reserves examples/settled.json --statement 2026-04-12   # prints examples/settled.txt
+```json
+{
+  "policy": [{
+    "terms": {
+      "ratios": {"demand": 0.10}, "carry_limit": 0.05, "carry_periods": 2,
+      "penalty_scale": [0.0365, 0.073], "lookback_periods": 4,
+      "required_interest": 0.0365, "excess_interest": 0, "days_in_year": 365
+    },
+    "periods": [
+      {"start": "2026-01-05", "end": "2026-01-11"},
+      {"start": "2026-01-12", "end": "2026-01-18"}
+    ]
+  }],
+  "banks": [{
+    "name": "Lagoon Trust",
+    "filings": [
+      {"period": "2026-01-05", "deposits": {"demand": 1000000}, "paid": {"interest": 70.00},
+       "holdings": [104000, 104000, 104000, 104000, 104000, 104000, 104000]},
+      {"period": "2026-01-12", "deposits": {"demand": 1000000}, "paid": {"interest": 67.90},
+       "holdings": [97000, 97000, 97000, 97000, 97000, 97000, 97000]}
+    ],
+    "amendments": [{"id": "L-1", "period": "2026-01-05", "deposits": {"demand": 1030000}}]
+  }]
+}
+```
 
-It never changes the file. It exits with 1 for a mistake in the case or an unknown amendment, 2 for
-a wrong option, a bad DATE or a file that can't be read, and 3 if the report couldn't be written. If
-the reader of a pipe goes away, it exits with 141, and if `--help` couldn't be written, with 101.
+Build the command, which takes a few minutes, and give it that file.
 
-A case, such as [examples/island.json](examples/island.json), has a `policy` and `banks`. Amounts
-have up to 2 decimal places. Rates have up to 8, and 0.05 is 5%. The policy is a list of regimes,
-each with its consecutive `periods` and their `terms`:
+```sh
+stet release -o out/reserves
+out/reserves examples/lagoon.json
+```
+
+```text
+Lagoon Trust
+
+Period      Avg required    Avg held  Carried in*  Carried out*  Shortfall*  Finding
+2026-01-05    103,000.00  104,000.00         0.00      7,000.00        0.00  compliant
+  as filed    100,000.00  104,000.00         0.00     28,000.00        0.00  compliant
+2026-01-12    100,000.00   97,000.00     7,000.00          0.00   14,000.00  new breach, offense 1
+  as filed    100,000.00   97,000.00    21,000.00          0.00        0.00  compliant
+
+Period      Penalty due  Paid  Correction  Interest due   Paid  Correction
+2026-01-05         0.00  0.00        0.00         72.10  70.00        2.10
+2026-01-12         1.40  0.00        1.40         67.90  67.90        0.00
+
+Penalties change by 1.40 and interest by 2.10. The bank is owed 0.70.
+
+* In money-days: a balance times the days that it was held.
+```
+
+The first week's surplus no longer covers the second week, which is now a breach with a penalty of
+1.40. The bank is also due 2.10 more interest on its higher requirement, so it's owed 0.70. An "as
+filed" row shows a finding before the amendments. Surpluses and shortfalls are in *money-days*: being
+2,000 short on average for 7 days is 14,000.
+
+[examples/island.json](examples/island.json) is a larger case. It prints
+[examples/island.txt](examples/island.txt), and a warning.
+
+## Reference
+[NOTES.md](NOTES.md) has the finer rules, such as how amounts are rounded.
+
+### The command
+`out/reserves [options] [FILE]` reads FILE, or else standard input. It never changes the file.
+
+| Option | What it does |
+|-|-|
+| `--undo ID` | Works everything out as if that amendment had never been made. It can be repeated. |
+| `--statement DATE` | Prints each bank's statement on that date, in place of the report. |
+| `--json` | Prints JSON, in which a report also says where each carried surplus came from. |
+
+It exits with 1 for a mistake in the case or an unknown amendment, 2 for a wrong option, a bad DATE
+or a file that can't be read, and 3 if the report couldn't be written. If the reader of a pipe goes
+away, it exits with 141, and if `--help` couldn't be written, with 101.
+
+### The policy
+A case has a `policy` and `banks`. Amounts have up to 2 decimal places. Rates have up to 8, and 0.05
+is 5%. A requirement, a period's holdings, a total or a figure in a statement or a settlement is
+refused if it doesn't fit in 64-bit cents.
+
+The policy is a list of regimes, each with its `periods` and their `terms`. Each period starts on
+the day after the one before it ends.
 
 | Term | Meaning |
 |-|-|
 | `ratios` | The share of each category of deposit that has to be held, on average |
 | `carry_limit` | The most surplus that a period carries out, as a share of its requirement |
 | `carry_periods` | How many of the following periods may use it |
-| `penalty_scale` | Annual rates on a shortfall, for a first offense, a second and so on. The last one repeats |
+| `penalty_scale` | Annual rates on a shortfall, for a first offense, a second and so on. They can't fall, and the last one repeats |
 | `lookback_periods` | How many earlier periods are searched for breaches |
 | `required_interest`, `excess_interest` | Annual rates paid on holdings up to the requirement, and above it |
-| `late_interest` | The annual rate on a correction while it's open, in either direction. 0 if left out |
+| `late_interest` | The annual rate on a correction while it's open, in either direction. It's 0 if left out |
 | `days_in_year` | What annual rates are divided by, from 360 to 366 |
 
-An annual rate above 1 is refused, in the penalty scale and in all three interest rates, since it's
-likely to be a percentage. The library's `AnnualRate` has the same limit. **0.5 typed for 0.5% can't
+An annual rate above 1 is refused, since it's likely to be a percentage. **0.5 typed for 0.5% can't
 be caught,** and is read as 50%.
 
-Each bank has a `name` and a filing for each of its periods, in order. A filing has the period's
-first day, the average `deposits` as first reported, the `holdings` for every day, and the interest
-and penalty `paid`. A `penalty` that's left out counts as 0. **Enter an overdrawn day as 0,** since
-an overdraft is a loan that's charged elsewhere.
+### Filings and amendments
+Each bank has a `name` and its `filings`. The first may be for any period, and each other is for the
+next. A filing has the `period`'s first day, the average `deposits` as first reported, the `holdings`
+for every day, and the `interest` and `penalty` that were `paid`. A `penalty` that's left out counts
+as 0. **Enter an overdrawn day as 0,** since an overdraft is a loan that's charged elsewhere.
 
-A bank's `recorded_breaches` are its entries in the register: a list of periods' first days, in any
+Each of a bank's `amendments` has its own `id`, and replaces a filed period's `deposits`. The last
+one that's listed for a period wins. It may have a `received` date, after its period's last day.
+Down the list, those dates never fall. In a filing or an amendment, `deposits` lists exactly the
+categories that have ratios, with 0 for an empty one.
+
+### Recorded breaches
+A bank's `recorded_breaches` are its entries in the register. They're periods' first days, in any
 order, such as `["2025-12-29", "2025-12-08"]`. Each has to start a period in the policy, so extend
 the policy back to the oldest. One from before the bank's first filing gets no row, but counts in
-the offense number of each period whose lookback reaches it, as filed and as revised. **A period
-that the bank has filed counts by its own finding, listed or not.** So it never counts twice, and
-doesn't count while it's compliant, as when an amendment has cleared it.
+the offense number of each period whose lookback reaches it, as filed and as revised. No other breach
+and no surplus counts from before that filing.
 
-Each of a bank's `amendments` replaces one period's whole report, and the last one that's listed for
-a period wins. It may have a `received` date, after its period's last day. Down the list, those
-dates never fall.
+**A period that the bank has filed counts by its own finding, listed or not.** So it never counts
+twice, and doesn't count while it's compliant, as when an amendment has cleared it.
 
+### Statements
+A statement says which amendment cost what. It counts the periods that ended before its date, and
+the amendments and settlements that are dated on or before it. Every figure is money owed to the
+bank, so a penalty is negative.
+
+```sh
+out/reserves examples/settled.json --statement 2026-04-12
+```
+
+```text
+Harbour Bank, statement on 2026-04-12
+
+Date        Entry            Penalty   Interest  Late interest        Net  Breaches
+            as filed            0.00       0.00           0.00       0.00
+2026-02-09  amendment H-1  -4,900.00   2,100.00           0.00  -2,800.00  new 2026-01-19
+2026-03-03  settlement      4,900.00  -2,100.00           4.97   2,804.97
+2026-04-02  amendment H-2   4,900.00  -1,400.00           0.00   3,500.00  cleared 2026-01-19
+2026-04-12  late interest       0.00       0.00          17.57      17.57
+2026-04-12  balance         4,900.00  -1,400.00          22.54   3,522.54
+
+The bank is owed 3,522.54.
+```
+
+- The "as filed" line is what the first filings make due, against `paid`.
+- An amendment's line is what it changes, given those listed before it. A breach is charged to the
+  amendment that revealed it, even if the register lists it.
+- A settlement's line is what it paid, with the opposite sign. It follows that day's amendments.
+- The "late interest" line is all of it up to the date, settled or not.
+
+A period's late interest starts from its net correction against its filing's `paid`, times the days
+from its last day to the statement's date. Each net correction that was settled for it is taken off,
+times the days since. That's multiplied by the period's `late_interest`, divided by its
+`days_in_year`, and rounded once to the cent, with a half going away from zero.
+
+### Settlements
 Once the corrections have been paid, add to the bank's `settlements`, and leave `paid` as it is.
 Each has a `date`, later than the one before, and a `net_to_bank`, which is negative if the bank
 paid. That has to be exactly the statement's balance on that date, or the case is refused. The
-report adds settled penalties and interest to the paid figures, and never shows late interest. A bank
-with an undated amendment can have no settlement or statement, so update its `paid` by hand.
+report adds settled penalties and interest to the paid figures, and never shows late interest.
 
-**Date a settlement as the statement that it pays,** even if the money arrives later, and **never
-enter an amount that wasn't paid.** A case can't take a change to its holdings or register that
-alters a settled amount: it's refused.
-
-**File every period that has ended before you record a settlement.** A filing has no date, so it
-counts from the day after its period ends. If it's added later and changes what the settlement should
-have paid, the case is refused.
-
-Surpluses and shortfalls are in *money-days*: being 2,000 short on average for 7 days is 14,000.
-[NOTES.md](NOTES.md) has the choices that were made where the brief is silent.
-
-### Statements
-`--statement DATE` prints each bank's statement in place of the report, as text or with `--json`. It
-counts the periods that ended before DATE, and the amendments and settlements dated on or before it.
-Every figure is money owed to the bank, so a penalty is negative.
-
-| Line | What it shows |
-|-|-|
-| as filed | What the first filings make due, against `paid` |
-| amendment | What it changes, given those before it, and the breaches that it reveals or clears |
-| settlement | What it paid, with the opposite sign. It follows any amendments of the same day |
-| late interest | All of it up to DATE, settled or not |
-| balance | The sum of each column |
-
-A period's late interest starts from its net correction against its filing's `paid`, times the days
-from its last day to DATE. Each net correction that was settled for it is taken off, times the days
-since. That's multiplied by the period's `late_interest`, divided by its `days_in_year`, and rounded
-once to the cent, with a half going away from zero.
-
-Settlements are checked and paid before any `--undo`, and stay as they were. An undone amendment
-loses its line, and everything else is worked out without it.
+- **Date a settlement as the statement that it pays,** even if the money arrives later, and **never
+  enter an amount that wasn't paid.** A case is refused if a change to its holdings or register
+  alters a settled amount.
+- **File every period that has ended before you record a settlement.** A filing has no date, so it
+  counts from the day after its period ends. If it's added later and changes what the settlement
+  should have paid, the case is refused.
+- **To withdraw an amendment that has been settled,** add a new amendment back to the earlier
+  deposits, and record the refund as another settlement. `--undo` only shows what would be owed,
+  since settlements are checked and paid before any undo, and stay as they were.
+- A bank with an undated amendment can have no settlement or statement, so update its `paid` by
+  hand. **Put `paid` back before you give that amendment a date,** or its statements will be wrong.
 
 ### Warnings
-A figure is only as good as the records behind it. Where those have a gap or disagree, the command
-writes a line on standard error that begins `reserves: warning: BANK: `, with or without `--json`.
-The output is the same, and the exit code stays 0. A refused run prints only its refusal.
+Where the records have a gap or disagree, the command writes a line on standard error that begins
+`reserves: warning: BANK: `, with or without `--json`. The output is the same, and the exit code
+stays 0. A refused run prints only its refusal.
 
 1. **`period DATE has ended and isn't filed`** comes once with a statement, if the policy's next
    period after the bank's last filing ended before the statement's date. For a bank with no
@@ -105,15 +195,14 @@ The output is the same, and the exit code stays 0. A refused run prints only its
 3. **`recorded breach DATE doesn't count, since its period is compliant`** comes once for each listed
    period that's filed and compliant, even if an amendment cleared it.
 
-They come by bank, as listed, then in the order above, then oldest first. Those of 2 and 3 go by
-the revised findings after any undo, and for a statement, by only the periods and amendments that
-count on its date.
+They come by bank, as listed, then in the order above, then oldest first. Warnings 2 and 3 go by the
+revised findings after any undo, and for a statement, by only what counts on its date.
 
-**Only periods in the policy can be warned of,** and an unknown surplus can also affect breaches
-beyond its own reach: it can spare a later surplus, and a breach that it would have covered raises
-later offense numbers. The cure is to file the earlier periods.
+**Only periods in the policy can be warned of.** An unknown surplus can also affect breaches beyond
+its own reach: it can spare a later surplus, and a breach that it would have covered raises later
+offense numbers. The cure is to file the earlier periods.
 
-## The library
+### The library
 Add it to your program with `stet add DIR/src/reserves island/reserves`, where DIR is this folder.
 
 ```stet
@@ -156,116 +245,85 @@ fn main() {
 }
 ```
 
-`reassess` gives each period's `original` and `revised` findings, its `outcome()`, and its
-`penalty_correction()` and `interest_correction()`. `statement` gives the `lines` and `balance` on a
-date, and `settle_on` records that this balance was paid. Make every filing and amendment that
-counts on a settlement's date before you record it, since they're refused afterward. `settle`
-records that the corrections were paid, with no date or late interest, and rules out both of those
-calls. A period keeps the terms that it was filed with, so to correct those, file it in a new
-Account.
+- `reassess` gives each period's `original` and `revised` findings, its `outcome()`, and its
+  `penalty_correction()` and `interest_correction()`. `statement` gives the `lines` and `balance` on
+  a date.
+- **Show the warnings with the figures.** `warnings()` gives those that go with `reassess`, and
+  `statement_warnings(policy, date)` those for a statement. Each prints as in the command.
+- `settle_on` records that a statement's balance was paid. Make every filing and amendment that
+  counts on its date first, since they're refused afterward. `settle` records that the corrections
+  were paid with no date or late interest, and rules out `statement` and `settle_on` from then on.
+- `undo` withdraws an amendment, and frees its id.
+- A period keeps the terms that it was filed with. To correct those, file it in a new Account.
+- For a bank with recorded breaches, start from `Account.with_recorded_breaches(policy, starts)`.
+  That list can't be changed afterward. The policy that comes with the first filing has to have the
+  earlier ones' periods too, and it's the one that warning 2 goes by.
 
-**Show the warnings with the figures.** `warnings()` gives those that go with `reassess`, and
-`statement_warnings(policy, date)` those for a statement. Each `Warning` prints as in the command.
+Some limits are checked at run time: the ranges of amounts, rates and terms, that a penalty scale has
+a rate and doesn't fall, and that a period doesn't end before it starts. The command refuses a case
+that breaks one. A program that builds such a value itself panics there, before it calls the library.
 
-For a bank with recorded breaches, start from `Account.with_recorded_breaches(policy, starts)` in
-place of `Account()`. The policy that you give with its first filing has to have the earlier ones'
-periods too. The list can't be changed afterward, except in a new Account.
+### Speed
+A report takes about 1 second for 30 banks with a century of two-week periods, and 3 for one bank
+with a century of daily periods. At worst, the time grows with the square of one bank's periods and
+amendments. A century of daily periods that are all recorded breaches takes under a second.
+
+A bank is reassessed once more for its warnings, if it has recorded breaches or starts late. That
+took the daily century, with 18,250 amendments, to 5 seconds. It's also reassessed for each
+settlement, and for each amendment on a statement. A statement of the two-week century for one bank,
+with 1,300 amendments and 111 settlements, takes about 2 seconds. One of the daily century with a
+30-day lookback, 18,250 amendments and 1,200 settlements took 70.
 
 ## What's proved
-The proofs cover the library, for every policy and history. None is about the command. They take the
-history as it's given, so a surplus from before a bank's first filing doesn't count.
-- **The calendar.** A policy is accepted exactly when each period starts the day after the one
-  before it ends. Each period then has its own regime's terms.
-- **Filings.** A period's requirement is its deposits times their ratios, rounded once to the cent,
-  times its days. What it held is the sum of its daily holdings. Averages are the nearest cent.
-- **Amendments.** An accepted amendment sets its period's requirement from its own deposits, by that
-  period's ratios. It changes no other requirement, no holding and no payment, and no figure at all
-  of an earlier period.
-- **Which filings are accepted.** Just those for the bank's next period, with a holding for each day
-  and exactly the categories that have ratios. The first may be for any period, if its policy also
-  has each earlier recorded breach.
-- **Which amendments are accepted.** Just those for a filed period, with the same categories and an
-  id that isn't in use. An undo frees the id. A `received` date has to be after the period, and not
-  before an earlier amendment's.
-- **Other refusals.** A filing or an amendment is also refused if its requirement or holdings don't
-  fit in 64-bit cents, or if it would count on the date of a settlement that's already recorded. A
-  refused call changes nothing.
+The proofs are about the library, and not the command. They hold for every policy and history, taken
+as it's given.
+
+- **What's accepted.** A policy, a list of recorded breaches, a filing, an amendment, an undo and a
+  dated settlement are each accepted exactly when the rules above allow. A refusal changes nothing.
+- **Requirements.** A period has its own regime's terms. Its requirement comes from its latest
+  deposits and its ratios, and what it held is the sum of its holdings. An amendment changes no other
+  requirement, no holding or payment, and no figure of an earlier period.
 - **Carryover.** A period carries out its surplus, up to its limit. That's used once, only after it
-  was earned, and within its allowed periods. The surplus that lapses soonest is spent first, and in
-  a tie, the oldest.
-- **Breaches.** A bank that held enough is never in breach. One that didn't is in breach only if
-  it's still short after spending all the surplus that it can use. The surplus carried in and the
-  shortfall make up exactly what wasn't held. Penalties and interest are the exact amounts, rounded
-  to the nearest cent. Apart from that rounding, neither is ever more than 100% a year of the
-  shortfall or the holdings.
-- **Repeat offenses.** An offense's number and rate come from the breaches within its lookback, each
-  counted once. A filed period counts by its own finding, so a cleared breach stops counting. A
-  period before the first filing counts if it's a recorded breach, both as filed and as revised.\*
-- **Recorded breaches.** A list is accepted exactly when each date starts a period, and no call
-  changes it. In an account with no dated settlement, the only figures that it affects are offense
-  numbers, rates and penalties, and only where a lookback reaches an entry from before the first
-  filing. It doesn't change which filings, amendments and undos are accepted.\*
-- **Undo.** After any number of accepted filings, settlements and other amendments or undos, undoing
-  an amendment gives the findings that they would have given without it. If nothing was settled in
-  between, the whole account is the same, and so are its statements. An undo only removes the
-  amendment, and no call changes what a dated settlement paid.
-- **Corrections.** Each is exactly what's due less what was paid, and so are the totals, which are
-  refused only if they don't fit in 64-bit cents. Through any calls, a period's first payment, its
-  settled corrections and its open one add up to what's due. Right after `settle`, every correction
-  is zero. An outcome says whether the period was in breach as first filed, and whether it is now.
-- **Statements.** One counts just the periods, amendments and settlements that its date allows, and
-  is refused if any amendment or settlement is undated. It adds up across and down. Each
-  settlement's line shows what it paid, and late interest follows the rule above, to the cent. On a
-  date when all the amendments and settlements count, its penalty and interest balances are the
-  counted periods' open corrections in `reassess`. Its balances on earlier dates, and which
-  amendment cost what, are only tested.
-- **Reprinting.** A statement stays exactly as it was if you add a filing, dated amendment or dated
+  was earned, and within its allowed periods. What lapses soonest is spent first, then the oldest.
+- **Breaches.** A bank is in breach just when it's still short after spending all the surplus that it
+  can use. Averages, penalties and interest are exact to the nearest cent. Apart from that rounding,
+  no penalty or interest is over 100% a year of what it's on.
+- **Repeat offenses.** An offense's number and rate come from the breaches in its lookback, each
+  counted once, so a cleared breach stops counting. If an account is opened and filed with one
+  `Policy`, its recorded breaches count as described above. If it also has no dated settlement, they
+  change nothing in a finding but its offense number, rate and penalty, and only if its lookback
+  reaches them.
+- **Undo.** Undoing an amendment gives the findings that the calls accepted since would have given
+  without it. If nothing was settled in between, the whole account is the same. No call changes what
+  a dated settlement paid.
+- **Corrections.** Each is exactly what's due less what was paid, and so are the totals. Nothing is
+  paid twice. A settlement pays the open correction of each period that it counts, and nothing for
+  any other. A dated one leaves every balance on its date at zero.
+- **Statements.** One adds up across and down, shows what each settlement paid, and works out late
+  interest from its findings by the rule above. When every amendment and settlement counts on its
+  date, its penalty and interest balances are the counted periods' open corrections. It's refused if
+  an amendment or a settlement is undated.
+- **Reprinting.** A statement stays as it was if you add a filing, a dated amendment or a dated
   settlement that doesn't count on its date, or undo an amendment that was received after it.
-- **Dated settlements.** One is accepted exactly when nothing is undated, it's later than the last,
-  and its amount is the balance on its date, whose figures have to fit in 64-bit cents. It pays each
-  counted period's open correction, and nothing for any other. Right after it, every balance on its
-  date is zero.
-- **Warnings.** The library gives each of the three exactly when its rule above says so. For 2, the
-  policy is the one that came with the first filing. For a statement, that the findings behind 2 and
-  3 are the right ones for its date is only tested.
-- **No panics** in making a policy, or in `with_recorded_breaches`, `file`, `amend`, `undo`,
-  `settle`, `reassess`, `totals`, `warnings` or `statement_warnings`. That doesn't cover running out
-  of memory.
+- **Warnings.** For a report, the library gives each exactly when its rule says so. For a statement,
+  it does so for warning 1.
+- **No panics.** Making a policy can't panic, and nor can `with_recorded_breaches`, `file`, `amend`,
+  `undo`, `settle`, `reassess`, `totals`, `warnings` or `statement_warnings`, unless memory runs out.
 
-\* How recorded breaches count, and what they affect, is proved for an account that's opened and filed
-with the same `Policy`. That may have several regimes.
-
-The claims are at the top of their functions, and those that span several calls are in
+Most claims are at the top of their functions. Those that span several calls are in
 [proved.stet](src/reserves/proved.stet), [ledger_rules.stet](src/reserves/ledger_rules.stet) and
 [prehistory_rules.stet](src/reserves/prehistory_rules.stet).
 
 ## What's only tested
-- That a statement's "as filed" line and each amendment's line have the right amounts, and that its
-  balances are right on a date before the latest amendment or settlement.
-- The order of a statement's dated lines, and the breaches that an amendment's line lists.
-- That a new account allows statements and dated settlements, that a statement with nothing undated
-  is refused only for a figure that's too large, and that `statement` and `settle_on` don't panic.
-- That a case gives each bank only its own recorded breaches, that they affect nothing more in an
-  account with dated settlements, and how they count if its filings come with different policies.
-- Reading a case, finding the bank that `--undo` means, and the reports and statements. Every figure
-  that they print is compared with a separate model, on generated cases with amounts up to near the
-  limit.
-- That warnings come once each and in order, their wording, and that the command prints just those.
-  On the generated cases, all of standard error is compared with the model.
-- The exit codes, and which reason a refusal gives and its wording, by examples.
-- Size: a script checks the answers for 30 banks with a century of two-week periods, and for one
-  with a century of daily periods. Those have been measured at about 1 and 3 seconds, but no test
-  limits the time. At worst, it grows with the square of one bank's periods and amendments. It
-  also checks a century of daily periods that are all recorded breaches, measured at under a second.
-- Warnings take one more reassessment of a bank that has recorded breaches or starts late. The
-  script counts them for a century of daily periods that each have one. A report of such a case,
-  with 18,250 amendments, was measured at 5 seconds.
-- Each settlement, and each amendment on a statement, takes one more reassessment of its bank. The
-  script checks a statement of a century of two-week periods, with 1,300 amendments and 111
-  settlements, in about 2 seconds. One of 36,500 daily periods with a 30-day lookback, 18,250
-  amendments and 1,200 settlements was measured at 70 seconds.
-
-## What's checked at run time
-The ranges of amounts, rates and terms, that a penalty scale has a rate and doesn't fall, and that a
-period doesn't end before it starts. The command refuses a case that breaks one. A program that
-builds such a value itself panics there, before it calls the library.
+- **The command.** Tests cover reading a case, keeping its banks apart, `--undo`, exit codes and
+  refusals. On generated cases with amounts up to near the limit, every figure and warning that it
+  prints is compared with a separate model.
+- **The rest of a statement.** That means its "as filed" and amendment lines, the order of its lines,
+  its figures on a date before the latest amendment or settlement, and its warnings 2 and 3.
+- **That a statement can be had.** A new account allows statements and dated settlements, a statement
+  with nothing undated is refused only for its size, and `statement` and `settle_on` don't panic.
+- **Recorded breaches in other accounts.** Tests cover what they change beside a dated settlement,
+  and how they count if filings come with different policies.
+- **Wording and order.** Tests check which reason a refusal gives, what it and a warning say, and
+  that warnings come once each and in order.
+- **Large cases.** A script checks the answers for centuries of periods. No test limits the time.
