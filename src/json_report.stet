@@ -38,7 +38,9 @@ pub fn render(reports: Map<Text, Report>) -> Text {
     totals: report.totals,
   })
 
-  json.pretty(json.encode(Document { banks })) + "\n"
+  var text = json.pretty(json.encode(Document { banks }))
+  text.add("\n")
+  text
 }
 
 fn period_report(period: Reassessed, history: [Reassessed]) -> PeriodReport {

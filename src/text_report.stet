@@ -14,7 +14,8 @@ pub fn render(reports: Map<Text, Report>) -> Text {
     text.add("{bottom_line(report.totals)}\n\n")
   }
 
-  text + "* In money-days: a balance times the days that it was held.\n"
+  text.add("* In money-days: a balance times the days that it was held.\n")
+  text
 }
 
 // A period that the amendments changed has its original finding on a second row.
